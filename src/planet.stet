@@ -1,0 +1,88 @@
+// The surface of a planet made of cubes, and how a pendulum is carried over it.
+import ./space { Axis, Direction, Point }
+
+pub data Planet { cubes: Set<Point> }
+
+// One square side of a cube. `out` points from the cube toward the sky.
+pub data Tile { cube: Point, out: Direction }
+
+// A step, named for the way that it goes on the screen.
+pub type Move = up | down | left | right
+
+// Where the apprentice stands, and which ways in space are right and up on her map. The pendulum
+// swings from left to right on that map, so carrying one carries the other.
+pub data Pose { tile: Tile, right: Direction, up: Direction }
+  where right.axis != up.axis and right.axis != tile.out.axis and up.axis != tile.out.axis
+
+pub fn Move.opposite(self) -> Move {
+  match self {
+    :up => :down
+    :down => :up
+    :left => :right
+    :right => :left
+  }
+}
+
+// The usual way to stand on a tile, which shows it as it looks from the sky and not mirrored.
+pub fn Tile.pose(self) -> Pose {
+  match @out {
+    :plus_x => Pose { tile: self, right: :plus_y, up: :plus_z }
+    :minus_x => Pose { tile: self, right: :minus_y, up: :plus_z }
+    :plus_y => Pose { tile: self, right: :minus_x, up: :plus_z }
+    :minus_y => Pose { tile: self, right: :plus_x, up: :plus_z }
+    :plus_z => Pose { tile: self, right: :plus_x, up: :plus_y }
+    :minus_z => Pose { tile: self, right: :minus_x, up: :plus_y }
+  }
+}
+
+pub fn Pose.swing(self) -> Axis { @right.axis }
+
+pub fn Pose.heading(self, move: Move) -> Direction {
+  match move {
+    :up => @up
+    :down => @up.opposite()
+    :left => @right.opposite()
+    :right => @right
+  }
+}
+
+// The pose on `tile` after a move that has been bent toward `heading`. The direction along the edge
+// that was crossed stays as it is, which is what it means not to twist the pendulum.
+fn Pose.carried(self, move: Move, tile: Tile, heading: Direction) -> Pose {
+  match move {
+    :up => Pose { tile, right: @right, up: heading }
+    :down => Pose { tile, right: @right, up: heading.opposite() }
+    :left => Pose { tile, right: heading.opposite(), up: @up }
+    :right => Pose { tile, right: heading, up: @up }
+  }
+}
+
+pub fn Planet.has_tile(self, tile: Tile) -> Bool {
+  @cubes.has(tile.cube) and not @cubes.has(tile.cube.moved(tile.out))
+}
+
+pub fn Planet.tiles(self) -> List<Tile> {
+  var tiles = List<Tile>()
+  for cube in @cubes {
+    for out in Direction.all {
+      if @has_tile(Tile { cube, out }) { tiles.push(Tile { cube, out }) }
+    }
+  }
+
+  tiles
+}
+
+// Goes to the next tile, which is up a cliff, straight ahead or over a brink.
+pub fn Planet.step(self, pose: Pose, move: Move) -> Pose {
+  Tile { cube, out } = pose.tile
+  heading = pose.heading(move)
+  ahead = cube.moved(heading)
+  cliff = ahead.moved(out)
+  if @cubes.has(cliff) {
+    pose.carried(move, Tile { cube: cliff, out: heading.opposite() }, out)
+  } else if @cubes.has(ahead) {
+    pose.carried(move, Tile { cube: ahead, out }, heading)
+  } else {
+    pose.carried(move, Tile { cube, out: heading }, out.opposite())
+  }
+}

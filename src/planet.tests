@@ -1,0 +1,49 @@
+import ./space { origin }
+
+fn planet_of(cubes: [(Int, Int, Int)]) -> Planet {
+  Planet { cubes: Set.of(cubes.map(((x, y, z)) => Point { x, y, z })) }
+}
+
+fn after(planet: Planet, start: Pose, moves: [Move]) -> Pose {
+  var pose = start
+  for move in moves { pose = planet.step(pose, move) }
+  pose
+}
+
+const top = Tile { cube: origin, out: :plus_z }
+
+test "a step goes over a brink, straight ahead or up a cliff" {
+  brink = planet_of([(0, 0, 0)]).step(top.pose(), :right)
+  expect brink.tile == Tile { cube: origin, out: :plus_x } and brink.swing() == :z
+
+  flat = planet_of([(0, 0, 0), (1, 0, 0)]).step(top.pose(), :right)
+  expect flat.tile == Tile { cube: Point { x: 1, y: 0, z: 0 }, out: :plus_z } and flat.swing() == :x
+
+  cliff = planet_of([(0, 0, 0), (1, 0, 0), (1, 0, 1)]).step(top.pose(), :right)
+  expect cliff.tile == Tile { cube: Point { x: 1, y: 0, z: 1 }, out: :minus_x }
+  expect cliff.right == :plus_z
+}
+
+test "a walk around one corner of a cube turns the swing" {
+  home = after(planet_of([(0, 0, 0)]), top.pose(), [:right, :up, :left])
+  expect home.tile == top and top.pose().swing() == :x and home.swing() == :y
+}
+
+test "a walk around the equator doesn't" {
+  move = each(Move.all)
+  expect after(planet_of([(0, 0, 0)]), top.pose(), [move; 4]) == top.pose()
+}
+
+test "no tile is seen mirrored" {
+  pose = Tile { cube: origin, out: each(Direction.all) }.pose()
+  (right, up) = (pose.right, pose.up)
+  expect origin.moved(pose.tile.out) == Point {
+    x: right.dy * up.dz - right.dz * up.dy,
+    y: right.dz * up.dx - right.dx * up.dz,
+    z: right.dx * up.dy - right.dy * up.dx,
+  }
+}
+
+test "sides that are covered aren't tiles" {
+  expect planet_of([(0, 0, 0), (1, 0, 0)]).tiles().size == 10
+}
