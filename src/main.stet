@@ -7,6 +7,7 @@ import screen_io { ScreenIo }
 import terminal
 import extra/term_ui as ui
 import ./game { Game }
+import ./laws
 import ./view
 
 // Carry a pendulum around the corners of small blocky planets.

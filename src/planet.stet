@@ -1,7 +1,8 @@
 // The surface of a planet made of cubes, and how a pendulum is carried over it.
 import ./space { Axis, Direction, Point }
 
-pub data Planet { cubes: Set<Point> }
+// Any real planet is far smaller than this. The bound lets proofs know that a step can't overflow.
+pub data Planet { cubes: Set<Point> } where every cube in cubes { cube.is_within(1_000_000) }
 
 // One square side of a cube. `out` points from the cube toward the sky.
 pub data Tile { cube: Point, out: Direction }

@@ -1,0 +1,118 @@
+// What carrying a pendulum does to it, on any planet and along any path.
+import ./planet { Move, Planet, Pose }
+
+pub spec fn walked(planet: Planet, start: Pose, path: [Move]) -> Pose {
+  last = path.last() else return start
+  planet.step(walked(planet, start, path[..path.size - 1]), last)
+}
+
+// Takes the opposite of each move of `path`, from the last to the first.
+pub spec fn retraced(planet: Planet, end: Pose, path: [Move]) -> Pose {
+  last = path.last() else return end
+  retraced(planet, planet.step(end, last.opposite()), path[..path.size - 1])
+}
+
+pub proof fn a_step_can_be_taken_back(planet: Planet, pose: Pose, move: Move) {
+  require planet.has_tile(pose.tile)
+  claim planet.has_tile(planet.step(pose, move).tile)
+  claim planet.step(planet.step(pose, move), move.opposite()) == pose
+}
+
+pub proof fn retracing_restores_the_swing(planet: Planet, start: Pose, path: [Move]) {
+  require planet.has_tile(start.tile)
+  claim planet.has_tile(walked(planet, start, path).tile)
+  claim retraced(planet, walked(planet, start, path), path) == start
+
+  if path.last() is some(last) {
+    earlier = path[..path.size - 1]
+    retracing_restores_the_swing(planet, start, earlier)
+    a_step_can_be_taken_back(planet, walked(planet, start, earlier), last)
+  }
+}
+
+// This holds for any path that stays on one face, whether or not it's a loop.
+pub proof fn a_flat_walk_keeps_the_swing(planet: Planet, start: Pose, path: [Move]) {
+  require planet.has_tile(start.tile)
+  require every n in 0..=path.size { walked(planet, start, path[..n]).tile.out == start.tile.out }
+  claim walked(planet, start, path).swing() == start.swing()
+
+  if not path.is_empty() {
+    earlier = path[..path.size - 1]
+    prove every n in 0..=earlier.size { earlier[..n] == path[..n] }
+    prove path[..path.size] == path
+    a_flat_walk_keeps_the_swing(planet, start, earlier)
+    retracing_restores_the_swing(planet, start, earlier)
+  }
+}
+
+// If going two sides of a square and back along the third brings her home, then three tiles meet
+// where a flat face would have four, and she has walked around a corner.
+pub proof fn an_outer_corner_turns_the_swing(
+  planet: Planet,
+  start: Pose,
+  first: Move,
+  second: Move,
+) {
+  require planet.has_tile(start.tile), second != first, second != first.opposite()
+
+  spec end = planet.step(planet.step(planet.step(start, first), second), first.opposite())
+  claim if end.tile == start.tile { end.swing() != start.swing() }
+}
+
+// At an inner corner five tiles meet, so it takes a whole square and one more step to get home.
+pub proof fn an_inner_corner_turns_the_swing(
+  planet: Planet,
+  start: Pose,
+  first: Move,
+  second: Move,
+) {
+  require planet.has_tile(start.tile), second != first, second != first.opposite()
+
+  spec one = planet.step(start, first)
+  spec two = planet.step(one, second)
+  spec three = planet.step(two, first.opposite())
+  spec four = planet.step(three, second.opposite())
+  spec end = planet.step(four, first)
+  claim if end.tile == start.tile { end.swing() != start.swing() }
+
+  // She is beside the same corner all the way, but ends with it on another side of her map. The map
+  // isn't mirrored, so it must have turned.
+  a_step_keeps_its_corner(planet, start, first, second)
+  a_step_keeps_its_corner(planet, one, second, first.opposite())
+  a_step_keeps_its_corner(planet, two, first.opposite(), second.opposite())
+  a_step_keeps_its_corner(planet, three, second.opposite(), first)
+  a_step_keeps_its_corner(planet, four, first, second)
+  a_moved_corner_is_a_turn(start, end, first, second)
+}
+
+// The corner of her tile that two moves lead toward, measured in half cubes.
+spec fn corner(pose: Pose, first: Move, second: Move) -> (Int, Int, Int) {
+  (cube, out, a, b) = (pose.tile.cube, pose.tile.out, pose.heading(first), pose.heading(second))
+  (
+    2 * cube.x + out.dx + a.dx + b.dx,
+    2 * cube.y + out.dy + a.dy + b.dy,
+    2 * cube.z + out.dz + a.dz + b.dz,
+  )
+}
+
+spec fn is_mirrored(pose: Pose) -> Bool {
+  (right, up, out) = (pose.right, pose.up, pose.tile.out)
+  out.dx != right.dy * up.dz - right.dz * up.dy
+    or out.dy != right.dz * up.dx - right.dx * up.dz
+    or out.dz != right.dx * up.dy - right.dy * up.dx
+}
+
+proof fn a_step_keeps_its_corner(planet: Planet, pose: Pose, move: Move, side: Move) {
+  require planet.has_tile(pose.tile), side != move, side != move.opposite()
+
+  spec next = planet.step(pose, move)
+  claim planet.has_tile(next.tile)
+  claim corner(next, side, move.opposite()) == corner(pose, move, side)
+  claim is_mirrored(next) == is_mirrored(pose)
+}
+
+proof fn a_moved_corner_is_a_turn(start: Pose, end: Pose, first: Move, second: Move) {
+  require second != first, second != first.opposite(), is_mirrored(end) == is_mirrored(start)
+  require corner(end, second, first.opposite()) == corner(start, first, second)
+  claim if end.tile == start.tile { end.swing() != start.swing() }
+}
