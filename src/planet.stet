@@ -1,11 +1,17 @@
 // The surface of a planet made of cubes, and how a pendulum is carried over it.
 import ./space { Axis, Direction, Point }
 
+// How many tiles there are along the side of a block.
+pub const block_size = 3
+
 // Any real planet is far smaller than this. The bound lets proofs know that a step can't overflow.
 pub data Planet { cubes: Set<Point> } where every cube in cubes { cube.is_within(1_000_000) }
 
 // One square side of a cube. `out` points from the cube toward the sky.
 pub data Tile { cube: Point, out: Direction }
+
+// The side that two tiles share. Its middle is measured in half cubes, so both tiles agree on it.
+pub data Edge { middle: Point }
 
 // A step, named for the way that it goes on the screen.
 pub type Move = up | down | left | right
@@ -47,6 +53,10 @@ pub fn Pose.heading(self, move: Move) -> Direction {
   }
 }
 
+pub fn Pose.edge(self, move: Move) -> Edge {
+  Edge { middle: @tile.cube.scaled(2).moved(@tile.out).moved(@heading(move)) }
+}
+
 // The pose on `tile` after a move that has been bent toward `heading`. The direction along the edge
 // that was crossed stays as it is, which is what it means not to twist the pendulum.
 fn Pose.carried(self, move: Move, tile: Tile, heading: Direction) -> Pose {
@@ -71,6 +81,23 @@ pub fn Planet.tiles(self) -> List<Tile> {
   }
 
   tiles
+}
+
+// Turns each cube into a block of 3 by 3 by 3, whose middle is at three times the cube's position.
+pub fn Planet.enlarged(self) -> Planet {
+  var cubes = Set<Point>()
+  for block in @cubes {
+    middle = block.scaled(block_size)
+    for x in -1..=1 {
+      for y in -1..=1 {
+        for z in -1..=1 {
+          cubes.add(Point { x: middle.x + x, y: middle.y + y, z: middle.z + z })
+        }
+      }
+    }
+  }
+
+  Planet { cubes }
 }
 
 // Goes to the next tile, which is up a cliff, straight ahead or over a brink.

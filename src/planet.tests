@@ -1,14 +1,5 @@
+import ./samples { planet_of, walk }
 import ./space { origin }
-
-fn planet_of(cubes: [(Int, Int, Int)]) -> Planet {
-  Planet { cubes: Set.of(cubes.map(((x, y, z)) => Point { x, y, z })) }
-}
-
-fn after(planet: Planet, start: Pose, moves: [Move]) -> Pose {
-  var pose = start
-  for move in moves { pose = planet.step(pose, move) }
-  pose
-}
 
 const top = Tile { cube: origin, out: :plus_z }
 
@@ -25,13 +16,13 @@ test "a step goes over a brink, straight ahead or up a cliff" {
 }
 
 test "a walk around one corner of a cube turns the swing" {
-  home = after(planet_of([(0, 0, 0)]), top.pose(), [:right, :up, :left])
+  home = walk(planet_of([(0, 0, 0)]), top.pose(), "RUL")
   expect home.tile == top and top.pose().swing() == :x and home.swing() == :y
 }
 
 test "a walk around the equator doesn't" {
-  move = each(Move.all)
-  expect after(planet_of([(0, 0, 0)]), top.pose(), [move; 4]) == top.pose()
+  letter = each("U", "D", "L", "R")
+  expect walk(planet_of([(0, 0, 0)]), top.pose(), letter.repeat(4)) == top.pose()
 }
 
 test "no tile is seen mirrored" {
@@ -46,4 +37,5 @@ test "no tile is seen mirrored" {
 
 test "sides that are covered aren't tiles" {
   expect planet_of([(0, 0, 0), (1, 0, 0)]).tiles().size == 10
+  expect planet_of([(0, 0, 0), (1, 0, 0)]).enlarged().tiles().size == 90
 }

@@ -30,6 +30,10 @@ pub fn Point.moved(self, direction: Direction) -> Point {
   Point { x: @x + direction.dx, y: @y + direction.dy, z: @z + direction.dz }
 }
 
+pub fn Point.scaled(self, factor: Int) -> Point {
+  Point { x: @x * factor, y: @y * factor, z: @z * factor }
+}
+
 pub fn Point.is_within(self, reach: Size) -> Bool {
   -reach <= @x <= reach and -reach <= @y <= reach and -reach <= @z <= reach
 }

@@ -1,0 +1,48 @@
+// Small worlds that several modules' tests share.
+import ./planet { Move, Planet, Pose, Tile }
+import ./space { Point, origin }
+import ./world { Barrier, Pegs, State, World }
+
+pub fn planet_of(cubes: [(Int, Int, Int)]) -> Planet {
+  Planet { cubes: Set.of(cubes.map(((x, y, z)) => Point { x, y, z })) }
+}
+
+// Reads moves such as "RUL", for right, up and left.
+pub fn moves(letters: Str) -> List<Move> {
+  letters.bytes.map(letter => match letter {
+    'U' => Move.up
+    'D' => Move.down
+    'L' => Move.left
+    'R' => Move.right
+    else => panic("that isn't a move")
+  })
+}
+
+pub fn walk(planet: Planet, start: Pose, letters: Str) -> Pose {
+  var pose = start
+  for move in moves(letters) { pose = planet.step(pose, move) }
+  pose
+}
+
+pub fn play(world: World, letters: Str) -> State {
+  var state = world.start()
+  for move in moves(letters) { state = world.advance(state, move) }
+  state
+}
+
+// One block of 3 by 3 tiles a side. She starts in the middle of the top, with crosswise pegs on her
+// right. The clock is on her left, in a room whose gate faces her.
+pub fn one_gate() -> World {
+  planet = planet_of([(0, 0, 0)]).enlarged()
+  home = Tile { cube: origin.moved(:plus_z), out: :plus_z }.pose()
+  clock = walk(planet, home, "L")
+  barriers = Map.of(Move.all, move => {
+    (clock.edge(move), if move == :right { Barrier.gate(0) } else { Barrier.wall })
+  })
+
+  pegs = Pegs { tile: walk(planet, home, "R").tile, along: :y }
+  World { planet, home, clock: clock.tile, barriers, pegs: [pegs] }
+}
+
+// In `one_gate`, this goes around the top right corner and ends on the pegs.
+pub const around_the_corner = "URRULL"
