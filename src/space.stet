@@ -34,6 +34,11 @@ pub fn Point.scaled(self, factor: Int) -> Point {
   Point { x: @x * factor, y: @y * factor, z: @z * factor }
 }
 
+// How far this point is from the origin in that direction.
+pub fn Point.along(self, direction: Direction) -> Int {
+  @x * direction.dx + @y * direction.dy + @z * direction.dz
+}
+
 pub fn Point.is_within(self, reach: Size) -> Bool {
   -reach <= @x <= reach and -reach <= @y <= reach and -reach <= @z <= reach
 }
