@@ -1,0 +1,87 @@
+// The worlds in the order that they're played: eight charted ones, and then random ones for ever.
+import random
+import ./gardens { Plan }
+import ./search { Offer }
+import ./puzzles
+import ./shapes
+
+pub type WorldNumber = Int where it >= 1
+
+pub data Stage { name: Text, advice: Text, offer: Offer }
+
+data Chart { name: Text, layers: List<Text>, plan: Plan, advice: Text }
+
+const charts: List<Chart> = [
+  Chart {
+    name: "The Die",
+    layers: ["#"],
+    plan: Plan { gardens: 1, doors: none, wall_chance: 0.0 },
+    advice: "The pegs ┇ lie across your swing. Walk right around one corner ◆, and come back to them.",
+  },
+  Chart {
+    name: "The Knot Garden",
+    layers: ["#"],
+    plan: Plan { gardens: 1, doors: 2, wall_chance: 0.1 },
+    advice: "Walls tie the corners together. Two corners cancel out, so find a loop around one or three.",
+  },
+  Chart {
+    name: "The Domino",
+    layers: ["##"],
+    plan: Plan { gardens: 2, doors: 2, wall_chance: 0.15 },
+    advice: "Two gates, in order. The second row of pegs is behind the first gate.",
+  },
+  Chart {
+    name: "The Needle's Eye",
+    layers: ["##"],
+    plan: Plan { gardens: 2, doors: 2, wall_chance: 0.3, passages: 4 },
+    advice: "A narrow passage admits the pendulum only lengthwise: ═ lets you through, and ║ doesn't.",
+  },
+  Chart {
+    name: "The Elbow",
+    layers: ["##", "#."],
+    plan: Plan { gardens: 2, wall_chance: 0.25, passages: 3 },
+    advice: "Five tiles meet at an inner corner ◇. It turns the swing just as an outer one does.",
+  },
+  Chart {
+    name: "The Tripod",
+    layers: ["##/#.", "#./.."],
+    plan: Plan { gardens: 3, wall_chance: 0.3, passages: 3 },
+    advice: "If a garden has no loop that you can use, go back and turn in an earlier one.",
+  },
+  Chart {
+    name: "The Stairs",
+    layers: ["###", "##.", "#.."],
+    plan: Plan { gardens: 3, wall_chance: 0.35, passages: 5 },
+    advice: "A wall that ends at a corner ties it to another. Look for the gap in such a wall.",
+  },
+  Chart {
+    name: "The Great Wheel",
+    layers: ["###/#.#/###"],
+    plan: Plan { gardens: 4, wall_chance: 0.35, passages: 5 },
+    advice: "The last charted world has a hole through its middle.",
+  },
+]
+
+const max_blocks = 10
+
+// The same seed and number always give the same world.
+pub fn stage(seed: u32, number: WorldNumber) -> Stage {
+  var rng = random.stream(seed, number)
+  if charts.get(number - 1) is some(chart) {
+    planet = shapes.from_layers(chart.layers.map(layer => layer[..])).enlarged()
+    return Stage {
+      name: chart.name,
+      advice: chart.advice,
+      offer: puzzles.make(planet, chart.plan, edit rng),
+    }
+  }
+
+  blocks = min(5 + (number - charts.size) / 2, max_blocks)
+  planet = shapes.random_shape(blocks, edit rng).enlarged()
+  plan = Plan { gardens: 1 + blocks / 3, wall_chance: 0.35, passages: 5 }
+  Stage {
+    name: "Uncharted",
+    advice: "Nobody has mapped this world, but its clock needs a pendulum too.",
+    offer: puzzles.make(planet, plan, edit rng),
+  }
+}
