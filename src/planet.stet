@@ -114,3 +114,18 @@ pub fn Planet.step(self, pose: Pose, move: Move) -> Pose {
     pose.carried(move, Tile { cube, out: heading }, out.opposite())
   }
 }
+
+// Counts the tiles that meet at the point that two moves lead toward, by walking around it. It's 4
+// on flat ground or a straight edge, 3 at an outer corner and 5 at an inner one.
+pub fn Planet.tiles_around(self, start: Pose, first: Move, second: Move) -> Size {
+  require @has_tile(start.tile), second != first, second != first.opposite()
+
+  var pose = @step(start, first), move = second, previous = first, count = 1
+  while pose.tile != start.tile {
+    pose = @step(pose, move)
+    (move, previous) = (previous.opposite(), move)
+    count += 1
+  }
+
+  count
+}

@@ -1,5 +1,6 @@
 import ./samples { planet_of, walk }
 import ./space { origin }
+import ./shapes
 
 const top = Tile { cube: origin, out: :plus_z }
 
@@ -38,4 +39,22 @@ test "no tile is seen mirrored" {
 test "sides that are covered aren't tiles" {
   expect planet_of([(0, 0, 0), (1, 0, 0)]).tiles().size == 10
   expect planet_of([(0, 0, 0), (1, 0, 0)]).enlarged().tiles().size == 90
+}
+
+// Whatever a ball's shape, its corners add up to two whole turns, and a ring's to none.
+test "the corners of a planet add up as Gauss and Bonnet say" {
+  (layers, quarter_turns) =
+    each((["#", "."], 8), (["##/#.", "#./.."], 8), (["###/#.#/###", "#"], 0))
+  planet = shapes.from_layers(layers)
+  var sixtieths = 0
+  for tile in planet.tiles() {
+    for first in [Move.left, Move.right] {
+      for second in [Move.up, Move.down] {
+        meeting = planet.tiles_around(tile.pose(), first, second)
+        sixtieths += (4 - meeting) * 60 / meeting
+      }
+    }
+  }
+
+  expect sixtieths == 60 * quarter_turns
 }

@@ -16,7 +16,7 @@ const charts: List<Chart> = [
     name: "The Die",
     layers: ["#"],
     plan: Plan { gardens: 1, doors: none, wall_chance: 0.0 },
-    advice: "The pegs ┇ lie across your swing. Walk right around one corner ◆, and come back to them.",
+    advice: "The pegs ┇1┇ lie across your swing. Walk right around one corner ◆, and come back to them.",
   },
   Chart {
     name: "The Knot Garden",
