@@ -1,14 +1,52 @@
 // A game in progress. This module knows nothing about the screen.
-import ./planet { Move, Planet, Pose, Tile }
-import ./space { origin }
+import ./planet { Move }
+import ./voyage { Stage, WorldNumber }
+import ./world { Obstacle, State, World }
 
-pub type Game { planet: Planet, pub readonly pose: Pose }
+// What the last key did, if it's worth a word.
+pub type Event = arrived | walked | blocked(Obstacle) | missed_pegs | opened_gate(Size)
 
-pub fn Game.new() -> Game {
-  Game {
-    planet: Planet { cubes: Set.of([origin]) },
-    pose: Tile { cube: origin, out: :plus_z }.pose(),
-  }
+pub type Game {
+  pub readonly seed: u32,
+  pub readonly number: WorldNumber,
+  pub readonly stage: Frozen<Stage>,
+  pub readonly state: State,
+  pub readonly steps: Size = 0,
+  pub readonly event: Event = :arrived,
 }
 
-pub fn Game.walk(edit self, move: Move) { @pose = @planet.step(@pose, move) }
+pub fn Game.new(seed: u32, number: WorldNumber) -> Game {
+  stage = voyage.stage(seed, number)
+  Game { seed, number, state: stage.offer.world.start(), stage: Frozen.of(stage) }
+}
+
+pub fn Game.world(self) -> read World { @stage.offer.world }
+
+pub fn Game.is_finished(self) -> Bool { @world().is_finished(@state) }
+
+pub fn Game.restart(edit self) { self = Game.new(@seed, @number) }
+
+// Starts the world that's `change` later in the voyage, if there is one.
+pub fn Game.travel(edit self, change: Int) {
+  sum = @number.checked_add(change) else return
+  self = Game.new(@seed, WorldNumber.of(sum) else return)
+}
+
+pub fn Game.walk(edit self, move: Move) {
+  if @is_finished() { return }
+  if @world().obstacle(@state, move) is some(obstacle) {
+    @event = :blocked(obstacle)
+    return
+  }
+
+  next = @world().advance(@state, move)
+  @event = @event_on_reaching(next)
+  @state = next
+  @steps += 1
+}
+
+fn Game.event_on_reaching(self, next: State) -> Event {
+  if next.opened > @state.opened { return :opened_gate(@state.opened) }
+  if @world().pegs.get(next.opened)?.tile == next.pose.tile { return :missed_pegs }
+  :walked
+}

@@ -1,4 +1,4 @@
-// pendulum
+// pendulum [--seed N] [--world N]
 //
 // Plays Carry the Pendulum on the terminal until the player quits.
 import cli
@@ -7,11 +7,19 @@ import screen_io { ScreenIo }
 import terminal
 import extra/term_ui as ui
 import ./game { Game }
-import ./laws
+import ./voyage { WorldNumber }
 import ./view
 
 // Carry a pendulum around the corners of small blocky planets.
-data Options is cli.Cli {}
+data Options {
+  seed: u32?,              // play the same worlds as another game with this seed
+  world: WorldNumber = 1,  // start at this world
+}
+
+Options is cli.Cli {}
+
+// A seed that the game picks is short enough to note down.
+const random_seeds = 100_000
 
 // How long the program has to finish after a signal such as SIGTERM.
 const time_to_stop = 5s
@@ -19,9 +27,11 @@ const time_to_stop = 5s
 // Takes over the terminal, runs the view until it ends, and then puts the terminal back.
 fn run_on_screen(edit game: Game) -> ui.Ending {
   (ending, received) = terminal.full_screen(time_to_stop, screen => with ScreenIo = screen.io() {
-    ui.run(edit game, (edit draft, edit provider) => with ui.View = edit provider {
-      view.show(edit draft)
-    })
+    ui.run(
+      edit game,
+      ui.Options { uses_mouse: false },
+      (edit draft, edit provider) => with ui.View = edit provider { view.show(edit draft) },
+    )
   })
 
   // If a signal stopped the program, it exits by that signal once main has returned.
@@ -30,8 +40,8 @@ fn run_on_screen(edit game: Game) -> ui.Ending {
 }
 
 fn main() -> u8 {
-  _ = cli.read<Options>("pendulum") catch e { return cli.report(e) }
-  var game = Game.new()
+  options = cli.read<Options>("pendulum") catch e { return cli.report(e) }
+  var game = Game.new(options.seed else u32(Random.below(random_seeds)), options.world)
   ending = run_on_screen(edit game) catch e {
     return io.report(1, "pendulum: can't use the terminal: {e}")
   }

@@ -16,7 +16,7 @@ test "q quits, and the terminal is put back" {
   Stdin.after(1s, "d")
   Stdin.after(2s, "q")
   expect main() == 0 and Terminal.mode is :normal
-  expect Stdout.out.contains("swinging")
+  expect Stdout.out.contains("The Die")
 }
 
 test "Ctrl-C isn't a success" {
@@ -35,4 +35,17 @@ test "the terminal is put back after SIGTERM" {
 test "it says so if there's no terminal" {
   Terminal.attached = false
   expect main() == 1 and Log.lines.any(line => line.contains("can't use the terminal"))
+}
+
+test "the options choose the seed and the world" {
+  run_as_written()
+  Env.arguments = ["--seed", "42", "--world", "5"]
+  Stdin.after(1s, "q")
+  expect main() == 0 and Stdout.out.contains("The Elbow") and Stdout.out.contains("42")
+}
+
+test "there's no world 0" {
+  run_as_written()
+  Env.arguments = ["--world", "0"]
+  expect main() == 2
 }

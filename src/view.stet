@@ -1,8 +1,13 @@
 // What the screen shows, and what each key does.
 import extra/term_ui as ui
-import extra/tui { Key }
+import extra/tui { Key, Style }
 import ./game { Game }
+import ./map { Scene }
 import ./planet { Move }
+import ./palette
+
+// How long the pendulum takes to swing from one side to the other.
+const beat = 600ms
 
 table keys_for(move: Move) -> [Key; 3] {
   :up    => [:up, :char('w'), :char('k')]
@@ -11,14 +16,74 @@ table keys_for(move: Move) -> [Key; 3] {
   :right => [:right, :char('d'), :char('l')]
 }
 
+// This runs again after every key or timer, so the game changes only inside a key's `if`.
 pub fn show(edit game: Game) {
-  ui.label("Face {game.pose.tile.out}, swinging along {game.pose.swing()}")
+  _ = ui.every("beat", beat)
+  bob_is_left = ui.elapsed().ms() / beat.ms() % 2 == 0
+  scene = Scene { world: game.world(), state: game.state, bob_is_left }
+  ui.column(height: :fill, style: Style { color: palette.stone, background: palette.sky }, () => {
+    title_bar(game)
+    ui.canvas((edit frame) => map.draw(edit frame, scene))
+    ui.column(height: :fixed(2), padding: (1, 0), () => ui.text(message(game), style: Style {
+      bold: true,
+    }))
+
+    ui.label(" ←↑↓→ walk  r restart  n/p world  q quit", style: Style { dim: true })
+  })
+
+  handle_keys(edit game)
+}
+
+fn title_bar(game: Game) {
+  ui.row(gap: 2, padding: (1, 0), () => {
+    ui.label("World {game.number}: {game.stage.name}", style: Style {
+      color: palette.brass,
+      bold: true,
+    })
+
+    ui.spacer()
+    ui.label("Gates {game.state.opened}/{game.world().pegs.size}")
+    ui.label("Steps {game.steps}")
+    ui.label("Seed {game.seed}", style: Style { dim: true })
+  })
+}
+
+fn message(game: Game) -> Text {
+  if game.is_finished() {
+    shortest = game.stage.offer.tour.size
+    verdict = if game.steps == shortest {
+      "and there's no shorter way"
+    } else {
+      "and the shortest way takes {shortest}"
+    }
+
+    return "You hang the pendulum, and the clock begins to tick. That took {game.steps} steps, {verdict}. Press Enter for the next world."
+  }
+
+  match game.event {
+    :blocked(:wall) => "There's a wall in the way."
+    :blocked(:crosswise) =>
+      "The pendulum would hit the sides. Come back swinging along the passage."
+    :blocked(:shut_gate(number)) =>
+      "Gate {number + 1} is shut. Knock down the pegs marked {number + 1}."
+    :missed_pegs => "The pendulum slips between the pegs. It has to swing along their row."
+    :opened_gate(number) => "Clack, clack, clack! The pegs fall, and gate {number + 1} swings open."
+    :walked if game.state.opened == game.world().pegs.size =>
+      "Every gate is open. Carry the pendulum to the clock (◷)."
+    :arrived | :walked => game.stage.advice
+  }
+}
+
+fn handle_keys(edit game: Game) {
   for move in Move.all {
     for key in keys_for(move) {
       if ui.is_pressed(key) { game.walk(move) }
     }
   }
 
-  if ui.is_pressed(:char('q'), help: "quit") { ui.quit() }
-  ui.key_help()
+  if game.is_finished() and ui.is_pressed(:enter) { game.travel(1) }
+  if ui.is_pressed(:char('n')) { game.travel(1) }
+  if ui.is_pressed(:char('p')) { game.travel(-1) }
+  if ui.is_pressed(:char('r')) { game.restart() }
+  if ui.is_pressed(:char('q')) { ui.quit() }
 }

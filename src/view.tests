@@ -1,14 +1,41 @@
 // A Session runs the view with no terminal.
 
-// Returns the text on the screen after these keys are typed.
-fn screen_after(keys: Str) -> Text {
-  var game = Game.new(), session = ui.Session.new((80, 24))
-  session.send_keys(keys)
-  frame = session.render((edit provider) => with ui.View = edit provider { show(edit game) })
-  frame.text()
+fn render(edit session: ui.Session, edit game: Game) -> Text {
+  session.render((edit provider) => with ui.View = edit provider { show(edit game) }).text()
 }
 
-test "the arrows and both sets of letters walk" {
-  keys = each("dwa", "lkh", "\x1b[C\x1b[A\x1b[D")
-  expect screen_after(keys).contains("swinging along y")
+// Returns the text on the screen after these keys are typed in the first world.
+fn screen_after(keys: Str) -> Text {
+  var game = Game.new(1, 1), session = ui.Session.new((80, 24))
+  session.send_keys(keys)
+  render(edit session, edit game)
+}
+
+// The keys that finish the first world, given those for up, down, left and right.
+fn winning_keys(keys: [Str]) -> Text {
+  Game.new(1, 1).stage.offer.tour.map(move => keys[Int(move)]).join("")
+}
+
+const letters = ["w", "s", "a", "d"]
+
+test "the arrows and both sets of letters can finish a world" {
+  keys = winning_keys(each(letters, ["k", "j", "h", "l"], ["\x1b[A", "\x1b[B", "\x1b[D", "\x1b[C"]))
+  expect screen_after(keys).contains("the clock begins to tick. That took 8 steps")
+}
+
+test "Enter goes on only from a finished world, and n and p at any time" {
+  expect screen_after("\r").contains("World 1: The Die")
+  expect screen_after("{winning_keys(letters)}\r").contains("World 2")
+  expect screen_after("nnnp").contains("World 3")
+}
+
+test "r starts the same world again" {
+  expect screen_after("{winning_keys(letters)}r") == screen_after("")
+}
+
+test "the pendulum swings by itself" {
+  var game = Game.new(1, 1), session = ui.Session.new((80, 24))
+  expect render(edit session, edit game).contains("●@─")
+  session.advance(beat)
+  expect render(edit session, edit game).contains("─@●")
 }

@@ -1,0 +1,29 @@
+test "following the tour finishes a world, and then she stays at the clock" {
+  var game = Game.new(1, 4)
+  tour = copy game.stage.offer.tour
+  var gates = List<Size>()
+  for move in tour {
+    expect not game.is_finished()
+    game.walk(move)
+    if game.event is :opened_gate(number) { gates.push(number) }
+  }
+
+  for move in Move.all { game.walk(move) }
+  expect game.is_finished() and game.steps == tour.size and gates == [0, 1]
+}
+
+test "walking into a gate isn't a step" {
+  var game = Game.new(1, 1)
+  game.walk(
+    Move.all.first_where(move => game.world().barrier(game.state.pose, move) == :gate(0))
+      else panic("she starts at the gate")
+  )
+  expect game.event == :blocked(:shut_gate(0)) and game.steps == 0
+}
+
+test "the voyage stops at both ends" {
+  var first = Game.new(1, 1), last = Game.new(1, Int.max_value())
+  first.travel(-1)
+  last.travel(1)
+  expect first.number == 1 and last.number == Int.max_value()
+}
