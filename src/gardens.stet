@@ -19,7 +19,7 @@ pub data Plan {
 pub data Layout { world: World, garden_of: Map<Tile, Size> }
 
 data Plot { garden: Size, pose: Pose }
-data Growth { plots: Map<Tile, Plot>, paths: Map<Edge, Size> }
+data Growth { plots: Map<Tile, Plot>, paths: Set<Edge> }
 
 // An edge that no tree grew across. `gardens` has the gardens on its two sides, the lower first.
 data Meeting { edge: Edge, gardens: (Size, Size), turns_swing: Bool }
@@ -48,8 +48,8 @@ pub fn lay_out(planet: Planet, plan: Plan, edit rng: Rng) -> Layout? {
   }
 
   for garden in 0..plan.gardens {
-    paths = growth.paths.filter_map((edge, each) => if each == garden { some(edge) } else { none })
-    for edge in rng.sample(paths, plan.passages) { barriers[edge] = :narrow }
+    gaps = doorways(garden_of.keys().filter(tile => garden_of[tile] == garden), barriers)
+    for edge in rng.sample(gaps, plan.passages) { barriers[edge] = :narrow }
   }
 
   Layout {
@@ -60,7 +60,7 @@ pub fn lay_out(planet: Planet, plan: Plan, edit rng: Rng) -> Layout? {
 
 // The gardens take turns to add a tile, until they cover everything but the clock.
 fn grow(planet: Planet, seeds: [Tile], clock: Tile, edit rng: Rng) -> Growth {
-  var plots = Map<Tile, Plot>(), paths = Map<Edge, Size>()
+  var plots = Map<Tile, Plot>(), paths = Set<Edge>()
   for garden, seed in seeds { plots[seed] = Plot { garden, pose: seed.pose() } }
   var frontiers = seeds.map(seed => Move.all.map(move => (seed.pose(), move)))
   while frontiers.any(frontier => not frontier.is_empty()) {
@@ -71,7 +71,7 @@ fn grow(planet: Planet, seeds: [Tile], clock: Tile, edit rng: Rng) -> Growth {
       pose = planet.step(from, move)
       if pose.tile == clock or plots.has(pose.tile) { continue }
       plots[pose.tile] = Plot { garden, pose }
-      paths[from.edge(move)] = garden
+      paths.add(from.edge(move))
       for onward in Move.all { frontier.push((pose, onward)) }
     }
   }
@@ -117,4 +117,12 @@ fn build_walls(edges: [Meeting], plan: Plan, edit rng: Rng) -> Map<Edge, Barrier
   }
 
   barriers
+}
+
+// The open edges of these tiles that have a wall at each end. A narrow passage anywhere else could
+// just be stepped around.
+fn doorways(tiles: [Tile], barriers: Map<Edge, Barrier>) -> List<Edge> {
+  posts = Set.of(barriers.keys().flat_map(edge => edge.ends()))
+  edges = Set.of(tiles.flat_map(tile => Move.all.map(move => tile.pose().edge(move)))).keys()
+  edges.filter(edge => not barriers.has(edge) and edge.ends().all(end => posts.has(end)))
 }

@@ -30,3 +30,12 @@ test "with one, every tile can be reached with either swing" (seed: u32) {
   Layout { world, garden_of } = some_layout(Plan { gardens: 1, wall_chance: 1.0 }, seed)
   expect explore(world, world.start()).size == 2 * garden_of.size
 }
+
+test "a narrow passage is a gap in a wall" (seed: u32) {
+  barriers = some_layout(Plan { gardens: 2, wall_chance: 0.3, passages: 2 }, seed).world.barriers
+  passages = barriers.keys().filter(edge => barriers[edge] == :narrow)
+  expect passages.size == 4
+  for end in passages.flat_map(edge => edge.ends()) {
+    expect barriers.any((edge, barrier) => barrier != :narrow and edge.ends().has(end))
+  }
+}

@@ -8,14 +8,14 @@ pub const stone = Color.numbered(253)
 pub const brass = Color.numbered(220)
 pub const sand = Color.numbered(187)
 pub const passable = Color.numbered(121)
-pub const impassable = Color.numbered(210)
+pub const impassable = Color.numbered(217)
 
 // Faces that look the same way have the same color.
 pub table ground(out: Direction) -> Color {
   :plus_x  => :numbered(24)
   :minus_x => :numbered(94)
   :plus_y  => :numbered(60)
-  :minus_y => :numbered(95)
+  :minus_y => :numbered(52)
   :plus_z  => :numbered(22)
   :minus_z => :numbered(58)
 }

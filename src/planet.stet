@@ -42,6 +42,12 @@ pub fn Tile.pose(self) -> Pose {
   }
 }
 
+// The two ends of an edge, also in half cubes. Its middle is even only on the axis that it runs
+// along.
+pub fn Edge.ends(self) -> List<Point> {
+  Direction.all.filter(way => @middle.along(way) % 2 == 0).map(way => @middle.moved(way))
+}
+
 pub fn Pose.swing(self) -> Axis { @right.axis }
 
 pub fn Pose.heading(self, move: Move) -> Direction {

@@ -8,6 +8,9 @@ import ./world { Pegs, State, World }
 // Turning the swing for a row of pegs costs at least this many steps more than just walking there.
 const min_detour = 4
 
+// The first pegs are beside home, to show what the task is. Later ones take a little finding.
+const later_pegs_distance = 10
+
 // Tries layouts until one passes the search. The plan has to suit the planet, or none ever will.
 pub fn make(planet: Planet, plan: Plan, edit rng: Rng) -> Offer {
   loop {
@@ -23,7 +26,7 @@ fn attempt(planet: Planet, plan: Plan, edit rng: Rng) -> Offer? {
       garden_of.get(visit.state.pose.tile) == garden and visit.state.pose.tile != world.home.tile
     })
 
-    pose = (try best_detour(visits)).state.pose
+    pose = (try best_detour(visits, if garden == 0 { 1 } else { later_pegs_distance })).state.pose
     world.pegs.push(Pegs { tile: pose.tile, along: pose.swing() })
     state = State { pose, opened: garden + 1 }
   }
@@ -32,14 +35,14 @@ fn attempt(planet: Planet, plan: Plan, edit rng: Rng) -> Offer? {
   if plan.passages == 0 or passages_matter(offer) { offer } else { none }
 }
 
-// Picks a tile that's quick to reach with one swing and slow with the other, and returns the slow
-// visit. `visits` has the nearest first.
-fn best_detour(visits: [Visit]) -> Visit? {
+// Picks a tile that's about `ideal_steps` away with one swing and much further with the other, and
+// returns the further visit. `visits` has the nearest first.
+fn best_detour(visits: [Visit], ideal_steps: Size) -> Visit? {
   var first_steps = Map<Tile, Size>(), scored = List<(Int, Visit)>()
   for visit in visits {
     direct = first_steps.get_or_insert(visit.state.pose.tile, visit.steps)
     detour = visit.steps - direct
-    if detour >= min_detour { scored.push((3 * detour - direct, visit)) }
+    if detour >= min_detour { scored.push((detour - (direct - ideal_steps).abs(), visit)) }
   }
 
   (try scored.max_by(((score, _)) => score)).1

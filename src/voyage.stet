@@ -33,31 +33,31 @@ const charts: List<Chart> = [
   Chart {
     name: "The Needle's Eye",
     layers: ["##"],
-    plan: Plan { gardens: 2, doors: 2, wall_chance: 0.3, passages: 4 },
+    plan: Plan { gardens: 2, doors: 2, wall_chance: 0.3, passages: 2 },
     advice: "A narrow passage admits the pendulum only lengthwise: ═ lets you through, and ║ doesn't.",
   },
   Chart {
     name: "The Elbow",
     layers: ["##", "#."],
-    plan: Plan { gardens: 2, wall_chance: 0.25, passages: 3 },
+    plan: Plan { gardens: 2, wall_chance: 0.25, passages: 2 },
     advice: "Five tiles meet at an inner corner ◇. It turns the swing just as an outer one does.",
   },
   Chart {
     name: "The Tripod",
     layers: ["##/#.", "#./.."],
-    plan: Plan { gardens: 3, wall_chance: 0.3, passages: 3 },
+    plan: Plan { gardens: 3, wall_chance: 0.3, passages: 2 },
     advice: "If a garden has no loop that you can use, go back and turn in an earlier one.",
   },
   Chart {
     name: "The Stairs",
     layers: ["###", "##.", "#.."],
-    plan: Plan { gardens: 3, wall_chance: 0.35, passages: 5 },
+    plan: Plan { gardens: 3, wall_chance: 0.35, passages: 3 },
     advice: "A wall that ends at a corner ties it to another. Look for the gap in such a wall.",
   },
   Chart {
     name: "The Great Wheel",
     layers: ["###/#.#/###"],
-    plan: Plan { gardens: 4, wall_chance: 0.35, passages: 5 },
+    plan: Plan { gardens: 4, wall_chance: 0.35, passages: 3 },
     advice: "The last charted world has a hole through its middle.",
   },
 ]
@@ -78,7 +78,7 @@ pub fn stage(seed: u32, number: WorldNumber) -> Stage {
 
   blocks = min(5 + (number - charts.size) / 2, max_blocks)
   planet = shapes.random_shape(blocks, edit rng).enlarged()
-  plan = Plan { gardens: 1 + blocks / 3, wall_chance: 0.35, passages: 5 }
+  plan = Plan { gardens: 1 + blocks / 3, wall_chance: 0.35, passages: 3 }
   Stage {
     name: "Uncharted",
     advice: "Nobody has mapped this world, but its clock needs a pendulum too.",
