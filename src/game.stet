@@ -1,10 +1,17 @@
 // A game in progress. This module knows nothing about the screen.
-import ./planet { Move }
+import ./planet { Move, Tile }
+import ./space { Axis }
 import ./voyage { Stage, WorldNumber }
 import ./world { Obstacle, State, World }
 
 // What the last key did, if it's worth a word.
-pub type Event = arrived | walked | blocked(Obstacle) | missed_pegs | opened_gate(Size)
+pub type Event =
+  | arrived
+  | walked
+  | blocked(Obstacle)
+  | came_back_turned
+  | missed_pegs
+  | opened_gate(Size)
 
 pub type Game {
   pub readonly seed: u32,
@@ -13,6 +20,10 @@ pub type Game {
   pub readonly state: State,
   pub readonly steps: Size = 0,
   pub readonly event: Event = :arrived,
+  // The bob leaks sand, which shows how it was swinging when she last left each tile.
+  pub readonly sand: Map<Tile, Axis> = Map(),
+  // The moves that lead here from home, without those that have been retraced.
+  path: List<Move> = [],
 }
 
 pub fn Game.new(seed: u32, number: WorldNumber) -> Game {
@@ -33,20 +44,36 @@ pub fn Game.travel(edit self, change: Int) {
 }
 
 pub fn Game.walk(edit self, move: Move) {
-  if @is_finished() { return }
+  if @try_step(move) { @path.push(move) }
+}
+
+// Walks back over the last step. This isn't an undo: it counts as a step, and gates stay open.
+pub fn Game.retrace(edit self) {
+  last = @path.last() else return
+  if @try_step(last.opposite()) { _ = @path.pop() }
+}
+
+fn Game.try_step(edit self, move: Move) -> Bool {
+  if @is_finished() { return false }
   if @world().obstacle(@state, move) is some(obstacle) {
     @event = :blocked(obstacle)
-    return
+    return false
   }
 
   next = @world().advance(@state, move)
   @event = @event_on_reaching(next)
+  @sand[@state.pose.tile] = @state.pose.swing()
   @state = next
   @steps += 1
+  true
 }
 
 fn Game.event_on_reaching(self, next: State) -> Event {
   if next.opened > @state.opened { return :opened_gate(@state.opened) }
   if @world().pegs.get(next.opened)?.tile == next.pose.tile { return :missed_pegs }
+  if @sand.get(next.pose.tile) is some(swing) and swing != next.pose.swing() {
+    return :came_back_turned
+  }
+
   :walked
 }

@@ -27,3 +27,12 @@ test "the voyage stops at both ends" {
   last.travel(1)
   expect first.number == 1 and last.number == Int.max_value()
 }
+
+test "retracing any walk leads home with the same swing" (seed: u32, world: u8, moves: List<Move>) {
+  var game = Game.new(seed, 1 + world % 9)
+  for move in moves { game.walk(move) }
+  if game.is_finished() { return }
+  (steps, opened) = (game.steps, game.state.opened)
+  for _ in moves { game.retrace() }
+  expect game.state == State { pose: game.world().home, opened } and game.steps == 2 * steps
+}

@@ -2,11 +2,17 @@
 // its edges and corners, which it shares with its neighbors.
 import extra/tui { Color, Frame, Style }
 import ./net { Net, Spot }
-import ./planet { Move, Pose }
+import ./planet { Move, Pose, Tile }
+import ./space { Axis }
 import ./world { Barrier, State, World }
 import ./palette
 
-pub data Scene { world: read World, state: State, bob_is_left: Bool = true }
+pub data Scene {
+  world: read World,
+  state: State,
+  sand: read Map<Tile, Axis>,
+  bob_is_left: Bool = true,
+}
 
 const tile_columns = 4
 const tile_rows = 2
@@ -171,6 +177,8 @@ fn Sheet.mark_tile(edit self, scene: Scene, spot: Spot, pose: Pose) {
     }
 
     @mark(middle, text, Style { color: palette.gate(number), bold: is_standing })
+  } else if scene.sand.get(pose.tile) is some(swing) {
+    @mark(middle, if swing == pose.swing() { "-" } else { "¦" }, Style { color: palette.sand })
   }
 }
 

@@ -2,7 +2,8 @@ import ./samples { around_the_corner, one_gate, play }
 
 fn picture(world: World, letters: Str) -> Text {
   var frame = Frame.new((21, 11))
-  draw(edit frame, Scene { world, state: play(world, letters) })
+  sand = Map<Tile, Axis>()
+  draw(edit frame, Scene { world, state: play(world, letters), sand })
   frame.text()
 }
 

@@ -20,7 +20,7 @@ table keys_for(move: Move) -> [Key; 3] {
 pub fn show(edit game: Game) {
   _ = ui.every("beat", beat)
   bob_is_left = ui.elapsed().ms() / beat.ms() % 2 == 0
-  scene = Scene { world: game.world(), state: game.state, bob_is_left }
+  scene = Scene { world: game.world(), state: game.state, sand: game.sand, bob_is_left }
   ui.column(height: :fill, style: Style { color: palette.stone, background: palette.sky }, () => {
     title_bar(game)
     ui.canvas((edit frame) => map.draw(edit frame, scene))
@@ -28,7 +28,7 @@ pub fn show(edit game: Game) {
       bold: true,
     }))
 
-    ui.label(" ←↑↓→ walk  r restart  n/p world  q quit", style: Style { dim: true })
+    ui.label(" ←↑↓→ walk  u retrace  r restart  n/p world  q quit", style: Style { dim: true })
   })
 
   handle_keys(edit game)
@@ -66,6 +66,7 @@ fn message(game: Game) -> Text {
       "The pendulum would hit the sides. Come back swinging along the passage."
     :blocked(:shut_gate(number)) =>
       "Gate {number + 1} is shut. Knock down the pegs marked {number + 1}."
+    :came_back_turned => "You've been here before, and your sand lay the other way. That loop turned the swing by a quarter."
     :missed_pegs => "The pendulum slips between the pegs. It has to swing along their row."
     :opened_gate(number) => "Clack, clack, clack! The pegs fall, and gate {number + 1} swings open."
     :walked if game.state.opened == game.world().pegs.size =>
@@ -82,6 +83,7 @@ fn handle_keys(edit game: Game) {
   }
 
   if game.is_finished() and ui.is_pressed(:enter) { game.travel(1) }
+  if ui.is_pressed(:char('u')) or ui.is_pressed(:backspace) { game.retrace() }
   if ui.is_pressed(:char('n')) { game.travel(1) }
   if ui.is_pressed(:char('p')) { game.travel(-1) }
   if ui.is_pressed(:char('r')) { game.restart() }

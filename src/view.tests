@@ -39,3 +39,15 @@ test "the pendulum swings by itself" {
   session.advance(beat)
   expect render(edit session, edit game).contains("─@●")
 }
+
+test "a loop around a corner brings her back across her own sand" {
+  expect screen_after("d").contains(" -  ●@─")
+  turned = screen_after("dddsa")
+  expect turned.contains("your sand lay the other way")
+  expect turned.contains("¦")
+}
+
+test "u and Backspace retrace" {
+  expect screen_after("dduu") == screen_after("dd\x7f\x7f")
+    and screen_after("dduuu").contains("Steps 4")
+}
