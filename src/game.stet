@@ -1,8 +1,9 @@
 // A game in progress. This module knows nothing about the screen.
-import ./planet { Move, Tile }
+import ./planet { Move, Pose, Tile }
 import ./space { Axis }
 import ./voyage { Stage, WorldNumber }
 import ./world { Obstacle, State, World }
+import ./search
 
 // What the last key did, if it's worth a word.
 pub type Event =
@@ -22,6 +23,10 @@ pub type Game {
   pub readonly event: Event = :arrived,
   // The bob leaks sand, which shows how it was swinging when she last left each tile.
   pub readonly sand: Map<Tile, Axis> = Map(),
+  // Where the map is unfolded from while she's looking around. It passes over everything.
+  pub readonly spyglass: Pose? = none,
+  // A shortest way to finish from here, while the guide is on.
+  pub readonly guide: List<Move>? = none,
   // The moves that lead here from home, without those that have been retraced.
   path: List<Move> = [],
 }
@@ -43,7 +48,26 @@ pub fn Game.travel(edit self, change: Int) {
   self = Game.new(@seed, WorldNumber.of(sum) else return)
 }
 
-pub fn Game.walk(edit self, move: Move) {
+pub fn Game.viewpoint(self) -> Pose { @spyglass else @state.pose }
+
+pub fn Game.toggle_spyglass(edit self) {
+  @spyglass = if @spyglass is none { @state.pose } else { none }
+}
+
+pub fn Game.toggle_guide(edit self) {
+  @guide = if @guide is none { @way_to_finish() } else { none }
+}
+
+fn Game.way_to_finish(self) -> List<Move> {
+  search.route(@world(), @state) else panic("she can always go back and follow the tour")
+}
+
+// Moves the spyglass if it's out, and otherwise the apprentice.
+pub fn Game.steer(edit self, move: Move) {
+  if @spyglass is some(pose) { @spyglass = @world().planet.step(pose, move) } else { @walk(move) }
+}
+
+fn Game.walk(edit self, move: Move) {
   if @try_step(move) { @path.push(move) }
 }
 
@@ -65,6 +89,8 @@ fn Game.try_step(edit self, move: Move) -> Bool {
   @sand[@state.pose.tile] = @state.pose.swing()
   @state = next
   @steps += 1
+  @spyglass = none
+  if @guide is not none { @guide = @way_to_finish() }
   true
 }
 

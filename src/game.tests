@@ -36,3 +36,23 @@ test "retracing any walk leads home with the same swing" (seed: u32, world: u8, 
   for _ in moves { game.retrace() }
   expect game.state == State { pose: game.world().home, opened } and game.steps == 2 * steps
 }
+
+test "wherever she wanders, the guide leads to the clock" (
+  seed: u32,
+  world: u8,
+  moves: List<Move>,
+) {
+  var game = Game.new(seed, 1 + world % 5)
+  for move in moves { game.walk(move) }
+  game.toggle_guide()
+  for move in copy (game.guide else panic("the guide is on")) { game.walk(move) }
+  expect game.is_finished() and game.guide?.size == 0
+}
+
+test "the spyglass changes nothing in the world" (moves: List<Move>) {
+  var game = Game.new(1, 4)
+  game.toggle_spyglass()
+  for move in game.stage.offer.tour + moves { game.steer(move) }
+  game.toggle_spyglass()
+  expect game == Game.new(1, 4)
+}

@@ -10,6 +10,7 @@ import ./palette
 pub data Scene {
   world: read World,
   state: State,
+  viewpoint: Pose,  // the tile in the middle of the map
   sand: read Map<Tile, Axis>,
   bob_is_left: Bool = true,
 }
@@ -28,13 +29,14 @@ data Sheet { ground: Map<Cell, Color> = Map(), marks: Map<Cell, (Char, Style)> =
 
 pub fn draw(edit frame: Frame, scene: Scene) {
   planet = scene.world.planet
-  faces = net.unfold_faces(planet, scene.state.pose)
+  faces = net.unfold_faces(planet, scene.viewpoint)
   tiles = net.spread_tiles(planet, faces)
   var sheet = Sheet {}
   sheet.paint_ground(scene.world, tiles)
   sheet.mark_junctions(scene.world, tiles)
   for spot, pose in tiles { sheet.mark_edges(scene, spot, pose) }
   for spot, pose in tiles { sheet.mark_tile(scene, spot, pose) }
+  if scene.viewpoint.tile != scene.state.pose.tile { sheet.mark_spyglass() }
   sheet.copy_to(edit frame)
 }
 
@@ -157,10 +159,10 @@ fn barrier_mark(barrier: Barrier, is_crossed_sideways: Bool, opened: Size) -> (T
 fn Sheet.mark_tile(edit self, scene: Scene, spot: Spot, pose: Pose) {
   middle = middle_of(spot)
   if pose.tile == scene.state.pose.tile {
-    @mark(middle, if scene.bob_is_left { "● ─" } else { "─ ●" }, Style {
-      color: palette.brass,
-      bold: true,
-    })
+    // The spyglass can come at her from around a corner, and then sees her swinging up and down.
+    swings_sideways = pose.swing() == scene.state.pose.swing()
+    pendulum = if not swings_sideways { "  ↕" } else if scene.bob_is_left { "● ─" } else { "─ ●" }
+    @mark(middle, pendulum, Style { color: palette.brass, bold: true })
 
     @mark(middle, "@", Style { color: :numbered(231), bold: true })
   } else if pose.tile == scene.world.clock {
@@ -179,6 +181,13 @@ fn Sheet.mark_tile(edit self, scene: Scene, spot: Spot, pose: Pose) {
     @mark(middle, text, Style { color: palette.gate(number), bold: is_standing })
   } else if scene.sand.get(pose.tile) is some(swing) {
     @mark(middle, if swing == pose.swing() { "-" } else { "¦" }, Style { color: palette.sand })
+  }
+}
+
+fn Sheet.mark_spyglass(edit self) {
+  for column in -1..=1 { @ground[Cell { column, row: 0 }] = palette.spyglass }
+  if not @marks.has(Cell { column: 0, row: 0 }) {
+    @mark(Cell { column: 0, row: 0 }, "[ ]", Style { color: palette.stone })
   }
 }
 

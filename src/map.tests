@@ -3,7 +3,8 @@ import ./samples { around_the_corner, one_gate, play }
 fn picture(world: World, letters: Str) -> Text {
   var frame = Frame.new((21, 11))
   sand = Map<Tile, Axis>()
-  draw(edit frame, Scene { world, state: play(world, letters), sand })
+  state = play(world, letters)
+  draw(edit frame, Scene { world, state, viewpoint: state.pose, sand })
   frame.text()
 }
 

@@ -7,6 +7,7 @@ pub const star = Color.numbered(240)
 pub const stone = Color.numbered(253)
 pub const brass = Color.numbered(220)
 pub const sand = Color.numbered(187)
+pub const spyglass = Color.numbered(241)
 pub const passable = Color.numbered(121)
 pub const impassable = Color.numbered(217)
 

@@ -9,6 +9,16 @@ import ./palette
 // How long the pendulum takes to swing from one side to the other.
 const beat = 600ms
 
+// The guide shows only the next few steps, so as not to give the whole world away.
+const guide_steps = 6
+
+table arrow(move: Move) -> Str {
+  :up    => "↑"
+  :down  => "↓"
+  :left  => "←"
+  :right => "→"
+}
+
 table keys_for(move: Move) -> [Key; 3] {
   :up    => [:up, :char('w'), :char('k')]
   :down  => [:down, :char('s'), :char('j')]
@@ -20,15 +30,26 @@ table keys_for(move: Move) -> [Key; 3] {
 pub fn show(edit game: Game) {
   _ = ui.every("beat", beat)
   bob_is_left = ui.elapsed().ms() / beat.ms() % 2 == 0
-  scene = Scene { world: game.world(), state: game.state, sand: game.sand, bob_is_left }
+  scene = Scene {
+    world: game.world(),
+    state: game.state,
+    viewpoint: game.viewpoint(),
+    sand: game.sand,
+    bob_is_left,
+  }
+
   ui.column(height: :fill, style: Style { color: palette.stone, background: palette.sky }, () => {
     title_bar(game)
     ui.canvas((edit frame) => map.draw(edit frame, scene))
+    if game.guide is some(moves) and not moves.is_empty() { guide_line(moves) }
     ui.column(height: :fixed(2), padding: (1, 0), () => ui.text(message(game), style: Style {
       bold: true,
     }))
 
-    ui.label(" ←↑↓→ walk  u retrace  r restart  n/p world  q quit", style: Style { dim: true })
+    ui.label(
+      " ←↑↓→ walk  u retrace  space look  g guide  r restart  n/p world  q quit",
+      style: Style { dim: true },
+    )
   })
 
   handle_keys(edit game)
@@ -48,7 +69,18 @@ fn title_bar(game: Game) {
   })
 }
 
+fn guide_line(moves: [Move]) {
+  arrows = moves.first_items(guide_steps).map(move => arrow(move)).join(" ")
+  ui.label(" Guide: {arrows}  ({moves.size.with_noun("step", "steps")} to go)", style: Style {
+    color: palette.passable,
+  })
+}
+
 fn message(game: Game) -> Text {
+  if game.spyglass is not none {
+    return "Spyglass: the arrows look around, and the map shows things as you'd find them if you walked the same way. Space puts it away."
+  }
+
   if game.is_finished() {
     shortest = game.stage.offer.tour.size
     verdict = if game.steps == shortest {
@@ -78,12 +110,15 @@ fn message(game: Game) -> Text {
 fn handle_keys(edit game: Game) {
   for move in Move.all {
     for key in keys_for(move) {
-      if ui.is_pressed(key) { game.walk(move) }
+      if ui.is_pressed(key) { game.steer(move) }
     }
   }
 
   if game.is_finished() and ui.is_pressed(:enter) { game.travel(1) }
   if ui.is_pressed(:char('u')) or ui.is_pressed(:backspace) { game.retrace() }
+  if ui.is_pressed(:char(' ')) { game.toggle_spyglass() }
+  if game.spyglass is not none and ui.is_pressed(:escape) { game.toggle_spyglass() }
+  if ui.is_pressed(:char('g')) { game.toggle_guide() }
   if ui.is_pressed(:char('n')) { game.travel(1) }
   if ui.is_pressed(:char('p')) { game.travel(-1) }
   if ui.is_pressed(:char('r')) { game.restart() }

@@ -51,3 +51,12 @@ test "u and Backspace retrace" {
   expect screen_after("dduu") == screen_after("dd\x7f\x7f")
     and screen_after("dduuu").contains("Steps 4")
 }
+
+test "the spyglass sees her turned after going around a corner, until it's put away" {
+  expect screen_after(" dddsa").contains("@↕") and screen_after(" dddsa").contains("[ ]")
+  expect screen_after(" dddsa ") == screen_after("")
+}
+
+test "g shows the guide and hides it again" {
+  expect screen_after("g").contains("(8 steps to go)") and screen_after("gg") == screen_after("")
+}
