@@ -164,7 +164,7 @@ fn Sheet.mark_tile(edit self, scene: Scene, spot: Spot, pose: Pose) {
     pendulum = if not swings_sideways { "  ↕" } else if scene.bob_is_left { "● ─" } else { "─ ●" }
     @mark(middle, pendulum, Style { color: palette.brass, bold: true })
 
-    @mark(middle, "@", Style { color: :numbered(231), bold: true })
+    @mark(middle, "@", Style { color: palette.apprentice, bold: true })
   } else if pose.tile == scene.world.clock {
     @mark(middle, "(◷)", Style { color: palette.brass, bold: true })
   } else if scene.world.pegs.find_where(pegs => pegs.tile == pose.tile) is some(number) {

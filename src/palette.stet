@@ -6,6 +6,7 @@ pub const sky = Color.numbered(233)
 pub const star = Color.numbered(240)
 pub const stone = Color.numbered(253)
 pub const brass = Color.numbered(220)
+pub const apprentice = Color.numbered(231)
 pub const sand = Color.numbered(187)
 pub const spyglass = Color.numbered(241)
 pub const passable = Color.numbered(121)
@@ -19,6 +20,16 @@ pub table ground(out: Direction) -> Color {
   :minus_y => :numbered(52)
   :plus_z  => :numbered(22)
   :minus_z => :numbered(58)
+}
+
+// A lighter shade of the same color.
+pub table sunlit(out: Direction) -> Color {
+  :plus_x  => :numbered(31)
+  :minus_x => :numbered(130)
+  :plus_y  => :numbered(103)
+  :minus_y => :numbered(88)
+  :plus_z  => :numbered(28)
+  :minus_z => :numbered(100)
 }
 
 const gate_colors: [Color; 4] = [:numbered(51), :numbered(219), :numbered(191), :numbered(215)]

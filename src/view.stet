@@ -1,9 +1,10 @@
 // What the screen shows, and what each key does.
 import extra/term_ui as ui
-import extra/tui { Key, Style }
+import extra/tui { Key, Run, Style }
 import ./game { Game }
 import ./map { Scene }
 import ./planet { Move }
+import ./globe
 import ./palette
 
 // How long the pendulum takes to swing from one side to the other.
@@ -11,6 +12,20 @@ const beat = 600ms
 
 // The guide shows only the next few steps, so as not to give the whole world away.
 const guide_steps = 6
+
+const panel_columns = 23
+const min_columns_for_panel = 72
+
+const legend: [(Str, Style, Str); 8] = [
+  ("●@─", Style { color: palette.brass }, "you, swinging ↔"),
+  ("◆ ◇", Style { color: palette.brass }, "corners"),
+  ("┅1┅", Style { color: palette.gate(0) }, "pegs you can hit"),
+  ("┇1┇", Style { color: palette.gate(0) }, "pegs you'd miss"),
+  (" 1 ", Style { color: palette.gate(0), reverse: true }, "their gate"),
+  ("═ ║", Style { color: palette.passable }, "narrow passages"),
+  ("- ¦", Style { color: palette.sand }, "your earlier swing"),
+  ("(◷)", Style { color: palette.brass }, "the clock"),
+]
 
 table arrow(move: Move) -> Str {
   :up    => "↑"
@@ -40,7 +55,11 @@ pub fn show(edit game: Game) {
 
   ui.column(height: :fill, style: Style { color: palette.stone, background: palette.sky }, () => {
     title_bar(game)
-    ui.canvas((edit frame) => map.draw(edit frame, scene))
+    ui.with_size((columns, rows) => ui.row(height: :fill, gap: 1, () => {
+      ui.canvas((edit frame) => map.draw(edit frame, scene))
+      if columns >= min_columns_for_panel and rows >= legend.size { side_panel(game) }
+    }))
+
     if game.guide is some(moves) and not moves.is_empty() { guide_line(moves) }
     ui.column(height: :fixed(2), padding: (1, 0), () => ui.text(message(game), style: Style {
       bold: true,
@@ -66,6 +85,15 @@ fn title_bar(game: Game) {
     ui.label("Gates {game.state.opened}/{game.world().pegs.size}")
     ui.label("Steps {game.steps}")
     ui.label("Seed {game.seed}", style: Style { dim: true })
+  })
+}
+
+fn side_panel(game: Game) {
+  ui.column(width: :fixed(panel_columns), height: :fill, () => {
+    ui.canvas((edit frame) => globe.draw(edit frame, game.world().planet, game.state.pose))
+    for (mark, style, meaning) in legend {
+      ui.styled_text([Run { text: mark, style }, Run { text: " {meaning}" }], wraps: false)
+    }
   })
 }
 

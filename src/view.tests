@@ -6,7 +6,8 @@ fn render(edit session: ui.Session, edit game: Game) -> Text {
 
 // Returns the text on the screen after these keys are typed in the first world.
 fn screen_after(keys: Str) -> Text {
-  var game = Game.new(1, 1), session = ui.Session.new((80, 24))
+  // At this width there's no legend, whose marks could be taken for the map's.
+  var game = Game.new(1, 1), session = ui.Session.new((70, 24))
   session.send_keys(keys)
   render(edit session, edit game)
 }
@@ -20,7 +21,8 @@ const letters = ["w", "s", "a", "d"]
 
 test "the arrows and both sets of letters can finish a world" {
   keys = winning_keys(each(letters, ["k", "j", "h", "l"], ["\x1b[A", "\x1b[B", "\x1b[D", "\x1b[C"]))
-  expect screen_after(keys).contains("the clock begins to tick. That took 8 steps")
+  words = screen_after(keys).words().list().join(" ")
+  expect words.contains("the clock begins to tick. That took 8 steps")
 }
 
 test "Enter goes on only from a finished world, and n and p at any time" {
@@ -34,7 +36,7 @@ test "r starts the same world again" {
 }
 
 test "the pendulum swings by itself" {
-  var game = Game.new(1, 1), session = ui.Session.new((80, 24))
+  var game = Game.new(1, 1), session = ui.Session.new((70, 24))
   expect render(edit session, edit game).contains("●@─")
   session.advance(beat)
   expect render(edit session, edit game).contains("─@●")
@@ -59,4 +61,11 @@ test "the spyglass sees her turned after going around a corner, until it's put a
 
 test "g shows the guide and hides it again" {
   expect screen_after("g").contains("(8 steps to go)") and screen_after("gg") == screen_after("")
+}
+
+test "the screen can be drawn at any size, and has a side panel when there's room" {
+  size = (each(0, 1, 20, 72, 300), each(0, 1, 5, 12, 13, 100))
+  var game = Game.new(1, 8), session = ui.Session.new(size)
+  screen = render(edit session, edit game)
+  expect screen.contains("narrow passages") == (size.0 >= 72 and size.1 >= 12)
 }
