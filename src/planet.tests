@@ -58,3 +58,11 @@ test "the corners of a planet add up as Gauss and Bonnet say" {
 
   expect sixtieths == 60 * quarter_turns
 }
+
+// The laws say what happens if such a walk gets home. This shows that one does.
+test "a walk around an inner corner takes five steps, and turns the swing" {
+  elbow = planet_of([(0, 0, 0), (1, 0, 0), (1, 0, 1)])
+  home = walk(elbow, top.pose(), "RULDR")
+  expect elbow.tiles_around(top.pose(), :right, :up) == 5
+  expect home.tile == top and home.swing() == :y
+}
