@@ -15,3 +15,17 @@
 5. Every world that I'm offered can be finished, through every gate in order.
 6. I can't get stuck: I can take back any step by walking the other way.
 7. The map doesn't lie: tiles that touch on it touch on the planet, the same way round.
+
+## Other rules
+- Only the next gate's pegs can fall, and a gate that has opened stays open.
+- The last gate leads to the clock, and reaching the clock finishes the world. She then stays there.
+- The shortest walk to each row of pegs, from home or from the row before, arrives crosswise. Arriving
+  lengthwise takes at least four more steps.
+- In a world with narrow passages, the search's route uses one, and would be shorter if they were wide.
+- Retracing isn't an undo. It counts as a step, and a refused step doesn't.
+- Worlds 1 to 8 have fixed shapes and bring in one idea at a time. Later ones have random shapes of 5 to
+  10 blocks, and there's no last one. Any world can be played at any time.
+- The map shows a face at most once, and leaves out one that would touch a face that it doesn't join.
+- Sand shows the swing that she had when she last left a tile.
+- The planet and the legend beside the map are left out of a terminal under 72 by 12.
+- Nothing is saved. The title bar has the seed and the world's number, for coming back.
