@@ -11,11 +11,19 @@ const min_detour = 4
 // The first pegs are beside home, to show what the task is. Later ones take a little finding.
 const later_pegs_distance = 10
 
-// Tries layouts until one passes the search. The plan has to suit the planet, or none ever will.
-pub fn make(planet: Planet, plan: Plan, edit rng: Rng) -> Offer {
-  loop {
+// The voyage's worlds take about 4 attempts each, and the unluckiest of 42,000 took 52.
+const max_attempts = 1000
+
+// Tries layouts until one passes the search. Returns none if the plan doesn't suit the planet.
+pub fn make(planet: Planet, plan: Plan, edit rng: Rng) -> Offer? {
+  claim attempt.calls.size <= max_attempts
+  claim if result is none { attempt.calls.size == max_attempts }
+
+  for _ in 0..max_attempts {
     if attempt(planet, plan, edit rng) is some(offer) { return offer }
   }
+
+  none
 }
 
 fn attempt(planet: Planet, plan: Plan, edit rng: Rng) -> Offer? {

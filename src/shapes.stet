@@ -17,16 +17,22 @@ pub fn from_layers(layers: [Str]) -> Planet {
   Planet { cubes }
 }
 
+// A block always fits on the outermost face in each direction, so most tries succeed.
+const tries_per_block = 1000
+
 // Sticks blocks together at random.
 pub fn random_shape(blocks: Size, edit rng: Rng) -> Planet {
+  claim terminates
+
   var planet = Planet { cubes: Set.of([origin]) }
-  while planet.cubes.size < blocks {
+  for _ in 0..=blocks * tries_per_block {
+    if planet.cubes.size >= blocks { return planet }
     tile = rng.choice(planet.tiles()) else panic("a planet has a surface")
     grown = Planet { cubes: planet.cubes.union(Set.of([tile.cube.moved(tile.out)])) }
     if not is_pinched(grown) { planet = grown }
   }
 
-  planet
+  panic("there's always room for another block")
 }
 
 // Whether two cubes touch only along an edge. Four tiles would share that edge, so a wall on one

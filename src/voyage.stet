@@ -69,11 +69,9 @@ pub fn stage(seed: u32, number: WorldNumber) -> Stage {
   var rng = random.stream(seed, number)
   if charts.get(number - 1) is some(chart) {
     planet = shapes.from_layers(chart.layers.map(layer => layer[..])).enlarged()
-    return Stage {
-      name: chart.name,
-      advice: chart.advice,
-      offer: puzzles.make(planet, chart.plan, edit rng),
-    }
+    offer = puzzles.make(planet, chart.plan, edit rng)
+      else panic("the plan for {chart.name} doesn't suit its planet")
+    return Stage { name: chart.name, advice: chart.advice, offer }
   }
 
   blocks = min(5 + (number - charts.size) / 2, max_blocks)
@@ -82,6 +80,7 @@ pub fn stage(seed: u32, number: WorldNumber) -> Stage {
   Stage {
     name: "Uncharted",
     advice: "Nobody has mapped this world, but its clock needs a pendulum too.",
-    offer: puzzles.make(planet, plan, edit rng),
+    offer: puzzles.make(planet, plan, edit rng)
+      else panic("the plan for world {number} doesn't suit its planet, with seed {seed}"),
   }
 }

@@ -1,3 +1,5 @@
+import ./samples { moves }
+
 test "no charted planet is pinched" {
   for chart in charts {
     expect not shapes.is_pinched(shapes.from_layers(chart.layers.map(layer => layer[..])))
@@ -12,4 +14,15 @@ test "every world can be made, and its tour opens every gate and ends at the clo
   for move in offer.tour { state = offer.world.advance(state, move) }
   expect state.pose.tile == offer.world.clock and state.opened == offer.world.pegs.size
   expect state.opened >= 1
+}
+
+// A player comes back to a world by its seed and its number, so a change to the code mustn't move
+// it.
+test "a seed gives the worlds that it always has" {
+  (number, tour) = each(
+    (1, "DDRUURDR"),
+    (5, "DLUUULULURRRDDRRRUULDRRRRRRDDDDRURRRRRRURRUULRDDLD"),
+    (9, "UUULUUUUUUURDRRRRRRURURRDLLLDLLLLLLULDDDDDDDRULLLLLUUUUUUULDLDDLLLLRDRDDDDLL"),
+  )
+  expect stage(42, number).offer.tour == moves(tour)
 }
