@@ -1,6 +1,7 @@
 // Small worlds that several modules' tests share.
 import ./planet { Move, Planet, Pose, Tile }
 import ./space { Point, origin }
+import ./voyage { WorldNumber }
 import ./world { Barrier, Pegs, State, World }
 
 pub fn planet_of(cubes: [(Int, Int, Int)]) -> Planet {
@@ -46,3 +47,6 @@ pub fn one_gate() -> World {
 
 // In `one_gate`, this goes around the top right corner and ends on the pegs.
 pub const around_the_corner = "URRULL"
+
+// Every charted world, and a random one of each size from 5 blocks to 10.
+pub const kinds_of_world: List<WorldNumber> = [1, 2, 3, 4, 5, 6, 7, 8, 9, 10, 12, 14, 16, 18]
