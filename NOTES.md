@@ -25,7 +25,8 @@
 - Retracing isn't an undo. It counts as a step, and a refused step doesn't.
 - Worlds 1 to 8 have fixed shapes and bring in one idea at a time. Later ones have random shapes of 5 to
   10 blocks, and there's no last one. Any world can be played at any time.
-- The map shows a face at most once, and leaves out one that would touch a face that it doesn't join.
+- The map shows a face at most once, and leaves out one that would touch a face that it doesn't join,
+  even just at a point.
 - Sand shows the swing that she had when she last left a tile.
 - The planet and the legend beside the map are left out of a terminal under 72 by 12.
 - Nothing is saved. The title bar has the seed and the world's number, for coming back.

@@ -2,7 +2,7 @@
 // its edges and corners, which it shares with its neighbors.
 import extra/tui { Color, Frame, Style }
 import ./net { Net, Spot }
-import ./planet { Move, Pose, Tile }
+import ./planet { Move, Pose, Tile, corners }
 import ./space { Axis }
 import ./world { Barrier, State, World }
 import ./palette
@@ -17,9 +17,6 @@ pub data Scene {
 
 const tile_columns = 4
 const tile_rows = 2
-
-// The four corners of a tile, each as the two moves that lead toward it.
-const corners: [(Move, Move); 4] = [(:left, :up), (:right, :up), (:left, :down), (:right, :down)]
 
 // A cell on the screen, counted from the middle of the map.
 data Cell { column: Int, row: Int }

@@ -1,5 +1,5 @@
 // Unfolds the faces around the apprentice onto a flat sheet, like the net of a paper model.
-import ./planet { Move, Planet, Pose, Tile, block_size }
+import ./planet { Move, Planet, Pose, Tile, block_size, corners }
 import ./space { Direction, Point }
 
 // A place on the sheet, in tiles to the right of and below the apprentice.
@@ -21,7 +21,8 @@ pub type Net = Map<Spot, Pose>
 const unfolding_order: [Move; 4] = [:left, :right, :up, :down]
 
 // Returns the middle tile of each face that fits, the nearest first. No face appears twice, and one
-// is left out if it would touch a face that it doesn't join. So every corner leaves a gap.
+// is left out if it would touch a face that it doesn't join, along a side or just at a point. So
+// every corner leaves a gap.
 pub fn unfold_faces(planet: Planet, pose: Pose) -> Net {
   (first_spot, first_pose) = middle_of_face(planet, pose)
   var faces = Map.of_pairs([(first_spot, first_pose)]), shown = Set.of([first_pose.tile])
@@ -69,10 +70,25 @@ fn offset_in_block(cube: Point, direction: Direction) -> Int {
 }
 
 fn fits(planet: Planet, faces: Net, spot: Spot, face: Pose) -> Bool {
-  Move.all.all(move => {
+  sides_fit = Move.all.all(move => {
     neighbor = faces.get(spot.moved(move, block_size)) else return true
     neighbor == next_face(planet, face, move)
   })
+
+  sides_fit and corners.all(((first, second)) => {
+    neighbor = faces.get(spot.moved(first, block_size).moved(second, block_size)) else return true
+    face_corner(neighbor, first.opposite(), second.opposite()) == face_corner(face, first, second)
+  })
+}
+
+// The corner of a face that two moves lead toward from its middle tile, measured in half cubes.
+fn face_corner(middle: Pose, first: Move, second: Move) -> Point {
+  var point = middle.tile.cube.scaled(2).moved(middle.tile.out)
+  for _ in 0..block_size {
+    point = point.moved(middle.heading(first)).moved(middle.heading(second))
+  }
+
+  point
 }
 
 fn next_face(planet: Planet, middle: Pose, move: Move) -> Pose {

@@ -16,6 +16,14 @@ pub data Edge { middle: Point }
 // A step, named for the way that it goes on the screen.
 pub type Move = up | down | left | right
 
+// The four corners of a tile, each as the two moves that lead toward it.
+pub const corners: [(Move, Move); 4] = [
+  (:left, :up),
+  (:right, :up),
+  (:left, :down),
+  (:right, :down),
+]
+
 // Where the apprentice stands, and which ways in space are right and up on her map. The pendulum
 // swings from left to right on that map, so carrying one carries the other.
 pub data Pose { tile: Tile, right: Direction, up: Direction }
