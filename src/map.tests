@@ -1,4 +1,6 @@
-import ./samples { around_the_corner, one_gate, play }
+import ./model
+import ./samples { around_the_corner, kinds_of_world, one_gate, play }
+import ./voyage
 
 fn picture(world: World, letters: Str) -> Text {
   var frame = Frame.new((21, 11))
@@ -34,4 +36,49 @@ test "a passage is drawn along the way that it runs" {
   world.barriers[world.home.edge(:down)] = :narrow
   expect picture(world, "").contains("━║━")
   expect picture(world, around_the_corner).contains("═══")
+}
+
+// The character that's drawn in a cell, counted from the middle.
+fn char_at(lines: [List<Char>], cell: Cell) -> Char {
+  lines[lines.size / 2 + cell.row].get(lines.size + cell.column) else ' '
+}
+
+// Whatever is drawn at each tile is what she'd find there, by the plain version of the rules.
+fn expect_true_marks(world: World, state: State) {
+  tiles = net.spread_tiles(world.planet, net.unfold_faces(world.planet, state.pose))
+  rows = 5 + 4 * (tiles.map((spot, _) => max(spot.row.abs(), spot.column.abs())).max() else 0)
+  var frame = Frame.new((2 * rows, rows))
+  sand = Map<Tile, Axis>()
+  draw(edit frame, Scene { world, state, viewpoint: state.pose, sand })
+  var lines = frame.text().lines().map(line => line.char_list())
+  lines.grow_to(rows, [])
+  for spot, pose in tiles {
+    middle = Cell { column: 4 * spot.column, row: 2 * spot.row }
+    she = model.walker(State { pose, opened: state.opened })
+    for move in Move.all {
+      looks_open = char_at(lines, middle.toward(move)) is ' ' | '═'
+      expect looks_open == (model.step(world, she, pose.heading(move)) is not none)
+    }
+
+    for (first, second) in corners {
+      mark = char_at(lines, middle.toward(first).toward(second))
+      meeting = world.planet.tiles_around(pose, first, second)
+      expect (mark == '◆') == (meeting == 3) and (mark == '◇') == (meeting == 5)
+    }
+
+    if pose.tile == state.pose.tile { continue }
+    standing = world.pegs[state.opened..].first_where(row => row.tile == she.tile)
+    expect (char_at(lines, middle.across(-1)) == '┅') == (standing?.along == she.swing)
+    expect (char_at(lines, middle) == '◷') == (she.tile == world.clock)
+  }
+}
+
+test "on the voyage's own worlds, what's drawn is what she'd find" (seed: u32, steps: u8) {
+  set_time_limit(120s)
+  for number in kinds_of_world {
+    offer = voyage.stage(seed, number).offer
+    var state = offer.world.start()
+    for move in offer.tour.first_items(steps) { state = offer.world.advance(state, move) }
+    expect_true_marks(offer.world, state)
+  }
 }
