@@ -44,13 +44,68 @@ pub fn route(world: World, start: State) -> List<Move>? {
   moves.reversed()
 }
 
-// Plays `moves` from the start, and returns whether they go through every gate in order, are never
-// blocked, and end at the clock.
+// Played from the start, these moves are never blocked, go through every gate in order, and end at
+// the clock with every gate open.
+pub spec fn tours(world: World, moves: [Move]) -> Bool {
+  end = state_before(world, moves, moves.size)
+  is_never_blocked(world, moves, moves.size)
+    and has_passed_gates(world, moves, moves.size, world.pegs.size)
+    and keeps_gates_in_order(world, moves, moves.size)
+    and end.pose.tile == world.clock
+    and end.opened == world.pegs.size
+}
+
+// The rest of these terms are about the first `steps` moves.
+spec fn is_never_blocked(world: World, moves: [Move], steps: Int) -> Bool {
+  every at, move in moves {
+    if at < steps { world.is_clear(state_before(world, moves, at), move) }
+  }
+}
+
+// She has gone through each of the first `gates` gates.
+spec fn has_passed_gates(world: World, moves: [Move], steps: Int, gates: Int) -> Bool {
+  every gate in 0..gates {
+    any at in 0..steps { goes_through(world, moves, at, gate) }
+  }
+}
+
+// She never goes through a gate until she has been through all the earlier ones.
+spec fn keeps_gates_in_order(world: World, moves: [Move], steps: Int) -> Bool {
+  every at in 0..steps {
+    every gate in 0..world.pegs.size {
+      if goes_through(world, moves, at, gate) { has_passed_gates(world, moves, at, gate) }
+    }
+  }
+}
+
+spec fn goes_through(world: World, moves: [Move], at: Int, gate: Int) -> Bool {
+  moves.get(at) is some(move)
+    and world.barrier(state_before(world, moves, at).pose, move) is some(:gate(number))
+    and number == gate
+}
+
+spec fn state_before(world: World, moves: [Move], at: Int) -> State {
+  world.played(world.start(), moves[..max(0, min(at, moves.size))])
+}
+
 pub fn is_tour(world: World, moves: [Move]) -> Bool {
+  require world.planet.has_tile(world.home.tile)
+  claim result == tours(world, moves)
+
   var state = world.start(), passed = 0
-  for move in moves {
+  for at, move in moves {
+    invariant state == state_before(world, moves, at) and world.planet.has_tile(state.pose.tile)
+    invariant 0 <= passed <= state.opened <= world.pegs.size
+    invariant is_never_blocked(world, moves, at) and keeps_gates_in_order(world, moves, at)
+    invariant has_passed_gates(world, moves, at, passed)
+    invariant every step in 0..at {
+      every gate in passed..world.pegs.size { not goes_through(world, moves, step, gate) }
+    }
+
     if world.obstacle(state, move) is not none { return false }
     if world.barrier(state.pose, move) is some(:gate(number)) {
+      prove goes_through(world, moves, at, number) and number < world.pegs.size
+      prove if number > passed { not has_passed_gates(world, moves, at, number) }
       if number > passed { return false }
       if number == passed { passed += 1 }
     }
@@ -63,9 +118,11 @@ pub fn is_tour(world: World, moves: [Move]) -> Bool {
 
 // A world that may be given to the player. `offer` is the only way to make one.
 pub type Offer { pub readonly world: World, pub readonly tour: List<Move> }
-  claim is_tour(@world, @tour)
+  claim @world.planet.has_tile(@world.home.tile)
+  claim tours(@world, @tour)
 
 pub fn offer(take world: World) -> Offer? {
+  if not world.planet.has_tile(world.home.tile) { return none }
   tour = try route(world, world.start())
   if is_tour(world, tour) { Offer { world, tour } } else { none }
 }

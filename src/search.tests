@@ -38,6 +38,12 @@ test "a world whose clock can be reached without its gate isn't offered" {
   expect route(world, world.start()) is not none and offer(world) is none
 }
 
+test "a world whose home is off the surface isn't offered" {
+  var world = one_gate()
+  world.home = Tile { cube: world.home.tile.cube.moved(:plus_z), out: :plus_z }.pose()
+  expect offer(world) is none
+}
+
 test "a tour is never blocked, and ends at the clock" {
   expect is_tour(one_gate(), moves("{around_the_corner}UU"))
   expect not is_tour(one_gate(), moves("L{around_the_corner}UU"))

@@ -29,7 +29,17 @@ pub fn World.is_finished(self, state: State) -> Bool {
 
 pub fn World.barrier(self, pose: Pose, move: Move) -> Barrier? { @barriers.get(pose.edge(move)) }
 
+// Nothing is in the way, or just a passage that's lengthwise to the swing, or an open gate.
+pub spec fn World.is_clear(self, state: State, move: Move) -> Bool {
+  barrier = @barrier(state.pose, move)
+  barrier is none
+    or (barrier == :narrow and state.pose.swing() == state.pose.heading(move).axis)
+    or (barrier is some(:gate(number)) and number < state.opened)
+}
+
 pub fn World.obstacle(self, state: State, move: Move) -> Obstacle? {
+  claim (result is none) == @is_clear(state, move)
+
   match try @barrier(state.pose, move) {
     :wall => :wall
     :narrow if state.pose.swing() != state.pose.heading(move).axis => :crosswise
@@ -40,11 +50,7 @@ pub fn World.obstacle(self, state: State, move: Move) -> Obstacle? {
 
 // Takes a step, or stays put if something is in the way.
 pub fn World.advance(self, state: State, move: Move) -> State {
-  spec barrier = @barrier(state.pose, move)
-  spec is_lengthwise = state.pose.swing() == state.pose.heading(move).axis
-  spec is_clear = barrier is none
-    or (barrier == :narrow and is_lengthwise)
-    or (barrier is some(:gate(number)) and number < state.opened)
+  spec is_clear = @is_clear(state, move)
   spec strikes_pegs = @pegs.get(state.opened) is some(row)
     and row.tile == result.pose.tile
     and row.along == result.pose.swing()
@@ -55,6 +61,12 @@ pub fn World.advance(self, state: State, move: Move) -> State {
   pose = @planet.step(state.pose, move)
   knocks_down = @pegs.get(state.opened) == Pegs { tile: pose.tile, along: pose.swing() }
   State { pose, opened: if knocks_down { state.opened + 1 } else { state.opened } }
+}
+
+// How things stand after trying each of `moves` in turn.
+pub spec fn World.played(self, start: State, moves: [Move]) -> State {
+  last = moves.last() else return start
+  @advance(@played(start, moves[..moves.size - 1]), last)
 }
 
 // The way back stays open, however many more gates have opened since.
