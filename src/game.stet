@@ -30,8 +30,18 @@ pub type Game {
   // The moves that lead here from home, without those that have been retraced.
   path: List<Move> = [],
 }
+  // Whatever key is pressed, she stays put, takes one step by the rules that the tour was checked
+  // against, or starts a world from its home.
+  claim every method except [restart, travel] {
+    identical(@stage, old @stage)
+      and (@state == old @state or any move: Move { @state == @world().advance(old @state, move) })
+  }
+  claim @stage.offer.world.planet.has_tile(@state.pose.tile)
+  claim @state.opened <= @stage.offer.world.pegs.size
 
 pub fn Game.new(seed: u32, number: WorldNumber) -> Game {
+  claim result.state == result.world().start()
+
   stage = voyage.stage(seed, number)
   Game { seed, number, state: stage.offer.world.start(), stage: Frozen.of(stage) }
 }
@@ -40,10 +50,16 @@ pub fn Game.world(self) -> read World { @stage.offer.world }
 
 pub fn Game.is_finished(self) -> Bool { @world().is_finished(@state) }
 
-pub fn Game.restart(edit self) { self = Game.new(@seed, @number) }
+pub fn Game.restart(edit self) {
+  claim @state == @world().start()
+
+  self = Game.new(@seed, @number)
+}
 
 // Starts the world that's `change` later in the voyage, if there is one.
 pub fn Game.travel(edit self, change: Int) {
+  claim identical(self, old self) or @state == @world().start()
+
   sum = @number.checked_add(change) else return
   self = Game.new(@seed, WorldNumber.of(sum) else return)
 }
@@ -64,6 +80,11 @@ fn Game.way_to_finish(self) -> List<Move> {
 
 // Moves the spyglass if it's out, and otherwise the apprentice.
 pub fn Game.steer(edit self, move: Move) {
+  spec is_walking = old @spyglass is none and not (old self).is_finished()
+  claim @state == if is_walking { @world().advance(old @state, move) } else { old @state }
+  claim @steps == old @steps + Int(is_walking and @world().is_clear(old @state, move))
+  claim (@spyglass is none) == (old @spyglass is none)
+
   if @spyglass is some(pose) { @spyglass = @world().planet.step(pose, move) } else { @walk(move) }
 }
 
