@@ -1,8 +1,11 @@
 // A game in progress. This module knows nothing about the screen.
+part game_laws
+
 import ./planet { Move, Pose, Tile }
 import ./space { Axis }
 import ./voyage { Stage, WorldNumber }
 import ./world { Obstacle, State, World }
+import ./laws
 import ./search
 
 // What the last key did, if it's worth a word.
@@ -38,6 +41,9 @@ pub type Game {
   }
   claim @stage.offer.world.planet.has_tile(@state.pose.tile)
   claim @state.opened <= @stage.offer.world.pegs.size
+  // The path leads from home to where she stands, and nothing blocks it.
+  claim @state.pose == laws.walked(@stage.offer.world.planet, @stage.offer.world.home, @path)
+  claim is_open(@stage.offer.world, @path, @state.opened)
 
 pub fn Game.new(seed: u32, number: WorldNumber) -> Game {
   claim result.state == result.world().start()
@@ -88,31 +94,48 @@ pub fn Game.steer(edit self, move: Move) {
   if @spyglass is some(pose) { @spyglass = @world().planet.step(pose, move) } else { @walk(move) }
 }
 
-fn Game.walk(edit self, move: Move) {
-  if @try_step(move) { @path.push(move) }
-}
+fn Game.walk(edit self, move: Move) { @try_step(move, is_retracing: false) }
 
 // Walks back over the last step. This isn't an undo: it counts as a step, and gates stay open.
 pub fn Game.retrace(edit self) {
+  // No wall, passage or gate ever refuses this.
+  spec can_retrace = not (old @path).is_empty() and not (old self).is_finished()
+  claim if can_retrace {
+    @path == (old @path)[..old @path.size - 1] and @steps == old @steps + 1
+  } else {
+    identical(self, old self)
+  }
+
   last = @path.last() else return
-  if @try_step(last.opposite()) { _ = @path.pop() }
+  proof the_way_back_is_open(@world(), @path, @state)
+  @try_step(last.opposite(), is_retracing: true)
 }
 
-fn Game.try_step(edit self, move: Move) -> Bool {
-  if @is_finished() { return false }
+fn Game.try_step(edit self, move: Move, is_retracing: Bool) {
+  proved require if is_retracing { @path.last() == move.opposite() }
+
+  if @is_finished() { return }
   if @world().obstacle(@state, move) is some(obstacle) {
     @event = :blocked(obstacle)
-    return false
+    return
   }
 
   next = @world().advance(@state, move)
   @event = @event_on_reaching(next)
+  if is_retracing {
+    proof the_way_back_is_open(@world(), @path, @state)
+    proof a_path_stays_open(@world(), @path, @state.opened, next.opened)
+    _ = @path.pop()
+  } else {
+    proof a_longer_path_stays_open(@world(), @path, @state, move, next.opened)
+    @path.push(move)
+  }
+
   @sand[@state.pose.tile] = @state.pose.swing()
   @state = next
   @steps += 1
   @spyglass = none
   if @guide is not none { @guide = @way_to_finish() }
-  true
 }
 
 fn Game.event_on_reaching(self, next: State) -> Event {

@@ -1,0 +1,88 @@
+// What holds of any game, whatever keys have been pressed so far.
+part of game
+
+// Whatever she tries, retracing as many steps as she took brings her back to the same tile with the
+// same swing, unless she has reached the clock and finished.
+pub fn retracing_leads_back(take game: Game, moves: [Move]) -> Bool {
+  claim result
+
+  (start, steps) = (game.state.pose, game.steps)
+  spec stage = game.stage
+  spec path = game.path
+  for move in moves {
+    invariant identical(game.stage, stage)
+    invariant path.is_prefix_of(game.path) and game.path.size - path.size == game.steps - steps
+
+    game.walk(move)
+  }
+
+  taken = game.steps - steps
+  for done in 0..taken {
+    invariant identical(game.stage, stage)
+    invariant game.is_finished()
+      or (path.is_prefix_of(game.path) and game.path.size == path.size + taken - done)
+
+    game.retrace()
+  }
+
+  game.is_finished() or game.state.pose == start
+}
+
+// With that many gates open, nothing blocks any step of this path from home.
+spec fn is_open(world: World, path: [Move], opened: Size) -> Bool {
+  last = path.last() else return true
+  earlier = path[..path.size - 1]
+  is_open(world, earlier, opened)
+    and world.is_clear(State { pose: laws.walked(world.planet, world.home, earlier), opened }, last)
+}
+
+proof fn the_way_back_is_open(world: World, path: [Move], state: State) {
+  require world.planet.has_tile(world.home.tile), not path.is_empty()
+  require is_open(world, path, state.opened),
+    state.pose == laws.walked(world.planet, world.home, path)
+
+  spec earlier = path[..path.size - 1]
+  spec last = path[path.size - 1]
+  spec before = laws.walked(world.planet, world.home, earlier)
+  claim world.is_clear(state, last.opposite())
+  claim world.planet.step(state.pose, last.opposite()) == before
+
+  laws.retracing_restores_the_swing(world.planet, world.home, earlier)
+  laws.a_step_can_be_taken_back(world.planet, before, last)
+  a_way_in_is_a_way_out(world, State { pose: before, opened: state.opened }, last)
+}
+
+proof fn a_way_in_is_a_way_out(world: World, state: State, move: Move) {
+  require world.planet.has_tile(state.pose.tile), world.is_clear(state, move)
+  claim world.is_clear(
+    State { ..state, pose: world.planet.step(state.pose, move) },
+    move.opposite(),
+  )
+}
+
+proof fn a_path_stays_open(world: World, path: [Move], opened: Size, later: Size) {
+  require world.planet.has_tile(world.home.tile), is_open(world, path, opened), later >= opened
+  claim is_open(world, path, later)
+
+  if not path.is_empty() {
+    laws.retracing_restores_the_swing(world.planet, world.home, path[..path.size - 1])
+    a_path_stays_open(world, path[..path.size - 1], opened, later)
+  }
+}
+
+proof fn a_longer_path_stays_open(
+  world: World,
+  path: [Move],
+  state: State,
+  move: Move,
+  later: Size,
+) {
+  require world.planet.has_tile(world.home.tile),
+    is_open(world, path, state.opened),
+    later >= state.opened
+  require state.pose == laws.walked(world.planet, world.home, path), world.is_clear(state, move)
+  claim is_open(world, path + [move], later)
+
+  laws.retracing_restores_the_swing(world.planet, world.home, path)
+  a_path_stays_open(world, path, state.opened, later)
+}
