@@ -28,6 +28,50 @@ pub fn retracing_leads_back(take game: Game, moves: [Move]) -> Bool {
   game.is_finished() or game.state.pose == start
 }
 
+// Wherever she has wandered, she can finish by retracing her path and then following the tour.
+pub fn nobody_is_stranded(take game: Game) -> Bool {
+  claim result
+
+  stage = copy game.stage
+  (world, tour, steps_home) = (stage.offer.world, stage.offer.tour, game.path.size)
+  for done in 0..steps_home {
+    invariant identical(game.stage, stage)
+    invariant game.is_finished() or game.path.size == steps_home - done
+
+    game.retrace()
+  }
+
+  for at, move in tour {
+    // She keeps to the tour, though she may have more gates open than it had.
+    invariant identical(game.stage, stage)
+    invariant game.is_finished() or is_as_far_on(game.state, search.state_before(world, tour, at))
+
+    proof open_gates_do_no_harm(stage.offer, at, game.state)
+    game.walk(move)
+  }
+
+  game.is_finished()
+}
+
+spec fn is_as_far_on(state: State, other: State) -> Bool {
+  state.pose == other.pose and state.opened >= other.opened
+}
+
+proof fn open_gates_do_no_harm(offer: search.Offer, at: Size, state: State) {
+  require at < offer.tour.size
+
+  spec before = search.state_before(offer.world, offer.tour, at)
+  spec after = search.state_before(offer.world, offer.tour, at + 1)
+  claim if offer.world.planet.has_tile(state.pose.tile) and is_as_far_on(state, before) {
+    is_as_far_on(offer.world.advance(state, offer.tour[at]), after)
+  }
+
+  if offer.world.planet.has_tile(state.pose.tile) and is_as_far_on(state, before) {
+    prove offer.world.is_clear(before, offer.tour[at])
+    prove after == offer.world.advance(before, offer.tour[at])
+  }
+}
+
 // With that many gates open, nothing blocks any step of this path from home.
 spec fn is_open(world: World, path: [Move], opened: Size) -> Bool {
   last = path.last() else return true

@@ -84,7 +84,7 @@ spec fn goes_through(world: World, moves: [Move], at: Int, gate: Int) -> Bool {
     and number == gate
 }
 
-spec fn state_before(world: World, moves: [Move], at: Int) -> State {
+pub spec fn state_before(world: World, moves: [Move], at: Int) -> State {
   world.played(world.start(), moves[..max(0, min(at, moves.size))])
 }
 
