@@ -1,5 +1,8 @@
 // What carrying a pendulum does to it, on any planet and along any path.
-import ./planet { Move, Planet, Pose }
+part loop_laws
+
+import ./planet { Edge, Move, Planet, Pose }
+import ./space { Point }
 
 pub spec fn walked(planet: Planet, start: Pose, path: [Move]) -> Pose {
   last = path.last() else return start

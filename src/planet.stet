@@ -1,5 +1,6 @@
 // The surface of a planet made of cubes, and how a pendulum is carried over it.
 import ./space { Axis, Direction, Point }
+import ./laws
 
 // How many tiles there are along the side of a block.
 pub const block_size = 3
@@ -133,9 +134,15 @@ pub fn Planet.step(self, pose: Pose, move: Move) -> Pose {
 // on flat ground or a straight edge, 3 at an outer corner and 5 at an inner one.
 pub fn Planet.tiles_around(self, start: Pose, first: Move, second: Move) -> Size {
   require @has_tile(start.tile), second != first, second != first.opposite()
+  claim result >= 1 and laws.is_circled(self, laws.Junction { start, first, second, tiles: result })
 
   var pose = @step(start, first), move = second, previous = first, count = 1
   while pose.tile != start.tile {
+    invariant count >= 1 and @has_tile(pose.tile)
+    invariant pose == laws.walked(self, start, laws.circuit(first, second, count))
+    invariant move == laws.circling(first, second, count)
+    invariant previous == laws.circling(first, second, count - 1)
+
     pose = @step(pose, move)
     (move, previous) = (previous.opposite(), move)
     count += 1
