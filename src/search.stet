@@ -1,7 +1,10 @@
 // A breadth-first search over positions and swing directions.
+part search_laws
+
 import ./planet { Move, Tile }
-import ./space { Axis }
+import ./space { Axis, Direction }
 import ./world { State, World }
+import ./laws
 
 // A state that the search reached, in as few steps as it can be. `previous` is the position of the
 // visit that led to it, and the move from there.
@@ -14,11 +17,34 @@ fn essentials(state: State) -> (Tile, Axis, Size) {
 
 // Every state that can be reached from `start`, the nearest first.
 pub fn explore(world: World, start: State) -> List<Visit> {
+  require world.planet.has_tile(start.pose.tile)
+  claim is_tree(world, start, result) and is_expanded(world, result, result.size)
+
   var visits: List<Visit> = [Visit { state: start, steps: 0, previous: none }]
   var seen = Set.of([essentials(start)]), at = 0
   while at < visits.size {
+    invariant is_tree(world, start, visits)
+    invariant is_expanded(world, visits, at)
+    invariant at <= visits.size
+    invariant at == visits.size or visits[visits.size - 1].steps <= visits[at].steps + 1
+    invariant every key in seen {
+      any visit in visits { essentials(visit.state) == key }
+    }
+
     Visit { state, steps, .. } = visits[at]
-    for move in Move.all {
+    for tried, move in Move.all {
+      invariant is_tree(world, start, visits)
+      invariant is_expanded(world, visits, at)
+      invariant at < visits.size and visits[at].state == state and visits[at].steps == steps
+      invariant visits[visits.size - 1].steps <= steps + 1
+      invariant every key in seen {
+        any visit in visits { essentials(visit.state) == key }
+      }
+
+      invariant every earlier in Move.all[..tried] {
+        is_reached(visits, world.advance(state, earlier), steps + 1)
+      }
+
       next = world.advance(state, move)
       if seen.has(essentials(next)) { continue }
       seen.add(essentials(next))
@@ -33,10 +59,30 @@ pub fn explore(world: World, start: State) -> List<Visit> {
 
 // A shortest way to finish the world from `start`.
 pub fn route(world: World, start: State) -> List<Move>? {
+  require world.planet.has_tile(start.pose.tile)
+  claim if result is some(moves) { world.is_finished(world.played(start, moves)) }
+
+  // It finds a way if there is one, and no way is shorter.
+  claim every other: List<Move> {
+    if world.is_finished(world.played(start, other)) {
+      result is some(moves) and moves.size <= other.size
+    }
+  }
+
   visits = explore(world, start)
+  prove every other: List<Move> { is_reached(visits, world.played(start, other), other.size) } by {
+    every_walk_is_reached(world, start, visits, other)
+  }
+
   var at = try visits.find_where(visit => world.is_finished(visit.state))
+  spec goal = visits[at]
   var moves = List<Move>()
   while visits[at].previous is some((earlier, move)) {
+    invariant 0 <= at < visits.size and visits[at].steps + moves.size == goal.steps
+    invariant world.played(visits[at].state, moves.reversed()) == goal.state
+
+    proof a_move_can_go_first(world, visits[earlier].state, move, moves.reversed())
+    prove (moves + [move]).reversed() == [move] + moves.reversed()
     moves.push(move)
     at = earlier
   }
@@ -120,6 +166,10 @@ pub fn is_tour(world: World, moves: [Move]) -> Bool {
 pub type Offer { pub readonly world: World, pub readonly tour: List<Move> }
   claim @world.planet.has_tile(@world.home.tile)
   claim tours(@world, @tour)
+  // There's no shorter way to finish.
+  claim every other: List<Move> {
+    if @world.is_finished(@world.played(@world.start(), other)) { @tour.size <= other.size }
+  }
 
 pub fn offer(take world: World) -> Offer? {
   if not world.planet.has_tile(world.home.tile) { return none }
