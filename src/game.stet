@@ -44,6 +44,8 @@ pub type Game {
   // The path leads from home to where she stands, and nothing blocks it.
   claim @state.pose == laws.walked(@stage.offer.world.planet, @stage.offer.world.home, @path)
   claim is_open(@stage.offer.world, @path, @state.opened)
+  // The guide is never out of date.
+  claim if @guide is some(moves) { search.is_shortest_way(@stage.offer.world, @state, moves) }
 
 pub fn Game.new(seed: u32, number: WorldNumber) -> Game {
   claim result.state == result.world().start()
@@ -77,11 +79,11 @@ pub fn Game.toggle_spyglass(edit self) {
 }
 
 pub fn Game.toggle_guide(edit self) {
-  @guide = if @guide is none { @way_to_finish() } else { none }
+  @guide = if @guide is none { way_to_finish(@world(), @state) } else { none }
 }
 
-fn Game.way_to_finish(self) -> List<Move> {
-  search.route(@world(), @state) else panic("she can always go back and follow the tour")
+fn way_to_finish(world: World, state: State) -> List<Move> {
+  search.route(world, state) else panic("she can always go back and follow the tour")
 }
 
 // Moves the spyglass if it's out, and otherwise the apprentice.
@@ -135,7 +137,7 @@ fn Game.try_step(edit self, move: Move, is_retracing: Bool) {
   @state = next
   @steps += 1
   @spyglass = none
-  if @guide is not none { @guide = @way_to_finish() }
+  if @guide is not none { @guide = way_to_finish(@stage.offer.world, next) }
 }
 
 fn Game.event_on_reaching(self, next: State) -> Event {

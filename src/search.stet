@@ -57,16 +57,20 @@ pub fn explore(world: World, start: State) -> List<Visit> {
   visits
 }
 
-// A shortest way to finish the world from `start`.
+// These moves finish the world from `start`, and no fewer would.
+pub spec fn is_shortest_way(world: World, start: State, moves: [Move]) -> Bool {
+  world.is_finished(world.played(start, moves)) and every other: List<Move> {
+    if world.is_finished(world.played(start, other)) { moves.size <= other.size }
+  }
+}
+
+// A shortest way to finish the world from `start`, or none if there's no way at all.
 pub fn route(world: World, start: State) -> List<Move>? {
   require world.planet.has_tile(start.pose.tile)
-  claim if result is some(moves) { world.is_finished(world.played(start, moves)) }
-
-  // It finds a way if there is one, and no way is shorter.
-  claim every other: List<Move> {
-    if world.is_finished(world.played(start, other)) {
-      result is some(moves) and moves.size <= other.size
-    }
+  claim if result is some(moves) {
+    is_shortest_way(world, start, moves)
+  } else {
+    every moves: List<Move> { not world.is_finished(world.played(start, moves)) }
   }
 
   visits = explore(world, start)
@@ -166,10 +170,7 @@ pub fn is_tour(world: World, moves: [Move]) -> Bool {
 pub type Offer { pub readonly world: World, pub readonly tour: List<Move> }
   claim @world.planet.has_tile(@world.home.tile)
   claim tours(@world, @tour)
-  // There's no shorter way to finish.
-  claim every other: List<Move> {
-    if @world.is_finished(@world.played(@world.start(), other)) { @tour.size <= other.size }
-  }
+  claim is_shortest_way(@world, @world.start(), @tour)
 
 pub fn offer(take world: World) -> Offer? {
   if not world.planet.has_tile(world.home.tile) { return none }
