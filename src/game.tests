@@ -1,3 +1,7 @@
+import ./model
+import ./samples { kinds_of_world }
+import ./world { Pegs }
+
 test "following the tour finishes a world, and then she stays at the clock" {
   var game = Game.new(1, 4)
   tour = copy game.stage.offer.tour
@@ -55,4 +59,46 @@ test "the spyglass changes nothing in the world" (moves: List<Move>) {
   for move in game.stage.offer.tour + moves { game.steer(move) }
   game.toggle_spyglass()
   expect game == Game.new(1, 4)
+}
+
+type Action = walk(Move) | retrace
+
+// Random steps seldom open a gate, so she follows the tour for a while first.
+test "a game agrees with the plain version of the rules" (
+  seed: u32,
+  kind: u8,
+  head_start: u8,
+  actions: List<Action>,
+) {
+  var game = Game.new(seed, kinds_of_world[kind % kinds_of_world.size])
+  world = copy game.world()
+  lead_in = game.stage.offer.tour.first_items(head_start % game.stage.offer.tour.size)
+  var she = model.at_home(world), trail = List<model.Walker>(), sand = Map<Tile, Axis>(), steps = 0
+  for action in lead_in.map(move => Action.walk(move)) + actions {
+    if model.has_won(world, she) { break }
+    var next: model.Walker? = none
+    match action {
+      :walk(move) => {
+        next = model.step(world, she, game.state.pose.heading(move))
+        if next is not none { trail.push(she) }
+        game.steer(move)
+      }
+      :retrace => {
+        game.retrace()
+        if trail.pop() is some(earlier) {
+          strikes = world.pegs.get(she.opened) == Pegs { tile: earlier.tile, along: earlier.swing }
+          next = model.Walker { ..earlier, opened: she.opened + Int(strikes) }
+        }
+      }
+    }
+
+    if next is some(moved) {
+      sand[she.tile] = she.swing
+      she = moved
+      steps += 1
+    }
+
+    expect model.walker(game.state) == she and game.steps == steps and game.sand == sand
+    expect game.is_finished() == model.has_won(world, she)
+  }
 }

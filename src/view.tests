@@ -69,3 +69,18 @@ test "the screen can be drawn at any size, and has a side panel when there's roo
   screen = render(edit session, edit game)
   expect screen.contains("narrow passages") == (size.0 >= 72 and size.1 >= 12)
 }
+
+test "u walks back through the gates and passages of a largest world, all the way home" {
+  var game = Game.new(1, 18), session = ui.Session.new((70, 24))
+  (tour, home) = (copy game.stage.offer.tour, game.state.pose)
+  for move in tour[..tour.size - 1] { game.steer(move) }
+  session.send_keys("u".repeat(tour.size))
+  expect render(edit session, edit game).contains("Gates 4/4  Steps {2 * (tour.size - 1)}")
+  expect game.state.pose == home
+}
+
+test "it says that there's no shorter way only if she took a shortest one" {
+  (detour, verdict) =
+    each(("", "and there's no shorter way"), ("du", "and the shortest way takes 8"))
+  expect screen_after("{detour}{winning_keys(letters)}").words().list().join(" ").contains(verdict)
+}
