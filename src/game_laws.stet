@@ -109,7 +109,6 @@ proof fn a_path_stays_open(world: World, path: [Move], opened: Size, later: Size
   claim is_open(world, path, later)
 
   if not path.is_empty() {
-    laws.retracing_restores_the_swing(world.planet, world.home, path[..path.size - 1])
     a_path_stays_open(world, path[..path.size - 1], opened, later)
   }
 }

@@ -41,8 +41,6 @@ pub proof fn a_flat_walk_keeps_the_swing(planet: Planet, start: Pose, path: [Mov
 
   if not path.is_empty() {
     earlier = path[..path.size - 1]
-    prove every n in 0..=earlier.size { earlier[..n] == path[..n] }
-    prove path[..path.size] == path
     a_flat_walk_keeps_the_swing(planet, start, earlier)
     retracing_restores_the_swing(planet, start, earlier)
   }

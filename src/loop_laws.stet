@@ -101,11 +101,8 @@ proof fn a_step_over_a_fold_flips_the_swing(planet: Planet, pose: Pose, move: Mo
   spec next = planet.step(pose, move)
   claim (swings_onward(next) != swings_onward(pose)) == is_fold(planet, pose.edge(move))
 
-  prove (next.tile.out != pose.tile.out) == is_fold(planet, pose.edge(move)) by {
-    cases pose.tile.out
-  }
-
-  prove (swings_onward(next) != swings_onward(pose)) == (next.tile.out != pose.tile.out)
+  // A fold is just where the ground bends.
+  prove (next.tile.out != pose.tile.out) == is_fold(planet, pose.edge(move))
 }
 
 proof fn a_fold_flips_the_swing(planet: Planet, start: Pose, path: [Move]) {
@@ -193,5 +190,5 @@ proof fn odd_circuits_turn(start: Pose, end: Pose, first: Move, second: Move, st
   require end.tile == start.tile, is_mirrored(end) == is_mirrored(start)
   require corner(end, circling(first, second, steps), circling(first, second, steps + 1))
     == corner(start, first, second)
-  claim (end.swing() != start.swing()) == (steps % 2 == 1) by { cases steps % 4 }
+  claim (end.swing() != start.swing()) == (steps % 2 == 1)
 }
