@@ -9,12 +9,13 @@
 ## Rules that always hold
 1. Retracing my path exactly brings me back with the swing that I started with.
 2. A loop on one flat face never changes my swing.
-3. A walk around one corner brings me home swinging a quarter turn differently.
+3. Any walk around one corner, however wide, brings me home swinging a quarter turn differently.
 4. A gate opens when my pendulum swings along its pegs, and in no other way. I never get through a
    wall or a shut gate, or through a narrow passage unless the swing is lengthwise.
 5. Every world that I'm offered can be finished, through every gate in order.
 6. I can't get stuck: I can take back any step by walking the other way.
-7. The map doesn't lie: tiles that touch on it touch on the planet, the same way round.
+7. The map doesn't lie: tiles that touch on it, along a side or at a point, touch on the planet, the
+   same way round.
 
 ## Other rules
 - Only the next gate's pegs can fall, and a gate that has opened stays open.
@@ -25,6 +26,8 @@
 - Retracing isn't an undo. It counts as a step, and a refused step doesn't.
 - Worlds 1 to 8 have fixed shapes and bring in one idea at a time. Later ones have random shapes of 5 to
   10 blocks, and there's no last one. Any world can be played at any time.
+- Making a world gives up after 1,000 layouts. That's a bug in its plan, so it panics: the screen says
+  so and keeps the world that she was in, and at the start the program exits.
 - The map shows a face at most once, and leaves out one that would touch a face that it doesn't join,
   even just at a point.
 - Sand shows the swing that she had when she last left a tile.

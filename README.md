@@ -33,17 +33,39 @@ edge has the color of the face beyond.
 
 ## What's proved, and what's tested
 
-Proved for every planet and every path (src/laws.stet and src/world.stet):
+The proofs cover calls that return, and stop at the `Game`. Which key calls what, and everything on
+the screen, is only tested.
+
+**Proved for every planet and every path** (src/laws.stet and src/loop_laws.stet):
 - Retracing a path over the surface restores your position and your swing.
 - A walk that stays on one flat face never changes the swing.
-- The tightest walk around a corner, of three tiles or five, comes home a quarter turn differently.
+- A loop of any length that fences off some corners from the rest comes home a quarter turn
+  differently just if it fences off an odd number. A corner is a point where an odd number of tiles
+  meet. The law says nothing of a loop that fences nothing off, as one through a planet's hole may.
+
+**Proved for every world and every game** (src/world.stet, src/game.stet and src/game_laws.stet):
 - A step is refused exactly when there's a wall, a shut gate, or a passage that's crosswise to the
   swing. The next gate opens exactly when you step on its pegs swinging along them.
-- A step that was allowed can be walked back, even after more gates have opened.
+- A game starts at home, on the surface, with every gate shut, and you move only by those rules.
+- Until you finish, retracing is never refused, even through gates and passages, and retracing as
+  many steps as you took brings you back to the same tile with the same swing.
+- You can finish from wherever you've wandered, by retracing to home and following the world's route.
+- The search finds a way to finish if there is one, and none is shorter. So a world's route is a
+  shortest one, and so is the guide's from where you stand (src/search.stet).
 
-Checked each time that a world is made (src/search.stet): the route that the search found is
-replayed, and the world is offered only if that goes through every gate in order and ends at the
-clock. It's proved that this check can't be skipped. The check itself is only tested.
+**Checked each time that a world is made** (src/search.stet): home is on the surface, and the route
+that the search found is replayed by the game's own rules. It's proved that this can't be skipped, and
+that the replay accepts exactly the routes that are never blocked, go through every gate in order, and
+end at the clock with every gate open. It's also proved that a world gets at most 1,000 attempts.
 
-Only tested: that the map joins only what's joined on the planet, that every gate needs a turn, that
-routes are the shortest, that making a world finishes, and the keys and the drawing.
+**Only tested,** on generated seeds, for every charted world and every size of random one:
+- Each attempt ends, and one of them succeeds. It takes about 4.
+- Every gate needs a turn, and can't be walked around. From world 4 on, the route uses a narrow
+  passage, and would be shorter if they were wide. These tests judge by a separate, plain version of
+  the rules (src/model.tests), which whole games, with their sand, are also compared with.
+- The map joins only what's joined on the planet, along a side or at a point, and its walls, passages,
+  gates, corners and pegs are what you'd find there.
+
+Tests on fixed cases cover the keys, the messages, the small picture of the planet, and that a seed
+keeps its worlds. That counting the tiles around a point ends, and finds at most 6 on the kind of
+planet that the game makes, is tested for every arrangement of the cubes there.

@@ -48,7 +48,7 @@ pub type Game {
   claim if @guide is some(moves) { search.is_shortest_way(@stage.offer.world, @state, moves) }
 
 pub fn Game.new(seed: u32, number: WorldNumber) -> Game {
-  claim result.state == result.world().start()
+  claim result.state == result.world().start() and result.state.opened == 0
 
   stage = voyage.stage(seed, number)
   Game { seed, number, state: stage.offer.world.start(), stage: Frozen.of(stage) }
