@@ -84,3 +84,9 @@ test "it says that there's no shorter way only if she took a shortest one" {
     each(("", "and there's no shorter way"), ("du", "and the shortest way takes 8"))
   expect screen_after("{detour}{winning_keys(letters)}").words().list().join(" ").contains(verdict)
 }
+
+test "once she has turned, the first world's advice doesn't just send her around again" {
+  screen = screen_after("dddsaa")
+  expect screen.lines()[1..21].any(line => line.contains("┅1┅"))
+  expect screen.lines()[21..23].any(line => line.contains("┅1┅"))
+}
