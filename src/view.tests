@@ -1,4 +1,5 @@
 // A Session runs the view with no terminal.
+import ./samples { kinds_of_world }
 
 fn render(edit session: ui.Session, edit game: Game) -> Text {
   session.render((edit provider) => with ui.View = edit provider { show(edit game) }).text()
@@ -89,4 +90,27 @@ test "once she has turned, the first world's advice doesn't just send her around
   screen = screen_after("dddsaa")
   expect screen.lines()[1..21].any(line => line.contains("┅1┅"))
   expect screen.lines()[21..23].any(line => line.contains("┅1┅"))
+}
+
+// Random steps seldom turn the swing, so she follows the tour for a while first.
+test "a message that shows some pegs shows them as the map does" (
+  seed: u32,
+  head_start: u8,
+  moves: List<Move>,
+) {
+  set_time_limit(120s)
+  for number in kinds_of_world {
+    var game = Game.new(seed, number)
+    tour = copy game.stage.offer.tour
+    for move in tour.first_items(head_start % tour.size) + moves { game.steer(move) }
+    var session = ui.Session.new((70, 24))
+    (screen, said) = (render(edit session, edit game), message(game))
+    for row in 1..=game.world().pegs.size {
+      looks = ["┅{row}┅", "┇{row}┇"]
+      if not looks.any(look => said.contains(look)) { continue }
+      for look in looks {
+        if screen.lines()[1..21].any(line => line.contains(look)) { expect said.contains(look) }
+      }
+    }
+  }
 }
