@@ -9,6 +9,7 @@ pub type WorldNumber = Int where it >= 1
 
 pub data Stage { name: Text, advice: Text, offer: Offer }
 
+// The advice stays on the screen as she walks, so it has to be true wherever she is.
 data Chart { name: Text, layers: List<Text>, plan: Plan, advice: Text }
 
 const charts: List<Chart> = [
@@ -16,7 +17,7 @@ const charts: List<Chart> = [
     name: "The Die",
     layers: ["#"],
     plan: Plan { gardens: 1, doors: none, wall_chance: 0.0 },
-    advice: "The pegs ┇1┇ lie across your swing. Walk right around one corner ◆, and come back to them.",
+    advice: "Pegs drawn ┇1┇ lie across your swing. Walk all the way around one corner ◆ to turn them to ┅1┅, and then step on them.",
   },
   Chart {
     name: "The Knot Garden",
