@@ -82,3 +82,24 @@ test "on the voyage's own worlds, what's drawn is what she'd find" (seed: u32, s
     expect_true_marks(offer.world, state)
   }
 }
+
+// The color of the ground in each cell of the frame.
+fn backgrounds(frame: Frame) -> List<List<Color>> {
+  frame.runs()
+    .map(runs => runs.flat_map(run => { List.filled(run.text.char_count(), run.style.background) }))
+}
+
+test "a passage or an open gate on a cut has the color of the face beyond" {
+  var world = one_gate()
+  world.barriers[play(world, "UUUR").pose.edge(:right)] = each(Barrier.narrow, Barrier.gate(0))
+  var frame = Frame.new((21, 15))
+  sand = Map<Tile, Axis>()
+  draw(edit frame, Scene {
+    world,
+    state: State { pose: world.home, opened: 1 },
+    viewpoint: world.home,
+    sand,
+  })
+
+  expect backgrounds(frame)[1][16] == palette.ground(:plus_x)
+}
