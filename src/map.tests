@@ -43,6 +43,17 @@ fn char_at(lines: [List<Char>], cell: Cell) -> Char {
   lines[lines.size / 2 + cell.row].get(lines.size + cell.column) else ' '
 }
 
+// The color of the ground in each cell of the frame.
+fn backgrounds(frame: Frame) -> List<List<Color>> {
+  frame.runs()
+    .map(runs => runs.flat_map(run => { List.filled(run.text.char_count(), run.style.background) }))
+}
+
+fn color_at(colors: [List<Color>], cell: Cell) -> Color {
+  row = colors[colors.size / 2 + cell.row]
+  row[row.size / 2 + cell.column]
+}
+
 // Whatever is drawn at each tile is what she'd find there, by the plain version of the rules.
 fn expect_true_marks(world: World, state: State) {
   tiles = net.spread_tiles(world.planet, net.unfold_faces(world.planet, state.pose))
@@ -52,12 +63,18 @@ fn expect_true_marks(world: World, state: State) {
   draw(edit frame, Scene { world, state, viewpoint: state.pose, sand })
   var lines = frame.text().lines().map(line => line.char_list())
   lines.grow_to(rows, [])
+  colors = backgrounds(frame)
   for spot, pose in tiles {
     middle = Cell { column: 4 * spot.column, row: 2 * spot.row }
     she = model.walker(State { pose, opened: state.opened })
+    expect color_at(colors, middle) == palette.ground(she.tile.out)
     for move in Move.all {
-      looks_open = char_at(lines, middle.toward(move)) is ' ' | '═'
-      expect looks_open == (model.step(world, she, pose.heading(move)) is not none)
+      (edge, next) = (middle.toward(move), model.step(world, she, pose.heading(move)))
+      looks_open = char_at(lines, edge) is ' ' | '═'
+      expect looks_open == (next is not none)
+      if next is some(beyond) and not tiles.has(spot.moved(move)) {
+        expect color_at(colors, edge) == palette.ground(beyond.tile.out)
+      }
     }
 
     for (first, second) in corners {
@@ -83,12 +100,6 @@ test "on the voyage's own worlds, what's drawn is what she'd find" (seed: u32, s
   }
 }
 
-// The color of the ground in each cell of the frame.
-fn backgrounds(frame: Frame) -> List<List<Color>> {
-  frame.runs()
-    .map(runs => runs.flat_map(run => { List.filled(run.text.char_count(), run.style.background) }))
-}
-
 test "a passage or an open gate on a cut has the color of the face beyond" {
   var world = one_gate()
   world.barriers[play(world, "UUUR").pose.edge(:right)] = each(Barrier.narrow, Barrier.gate(0))
@@ -101,5 +112,5 @@ test "a passage or an open gate on a cut has the color of the face beyond" {
     sand,
   })
 
-  expect backgrounds(frame)[1][16] == palette.ground(:plus_x)
+  expect color_at(backgrounds(frame), Cell { column: 6, row: -6 }) == palette.ground(:plus_x)
 }
