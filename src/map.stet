@@ -68,10 +68,10 @@ fn Sheet.paint_ground(edit self, world: World, tiles: Net) {
     }
   }
 
-  // Where the sheet is cut, an open edge shows the color of the face that it leads to.
+  // Where the sheet is cut, an edge with no wall shows the color of the face that it leads to.
   for spot, pose in tiles {
     for move in Move.all {
-      if tiles.has(spot.moved(move)) or world.barrier(pose, move) is not none { continue }
+      if tiles.has(spot.moved(move)) or world.barrier(pose, move) == :wall { continue }
       beyond = palette.ground(world.planet.step(pose, move).tile.out)
       reach = if is_sideways(move) { 0 } else { 1 }
       for columns in -reach..=reach {
