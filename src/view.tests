@@ -55,6 +55,10 @@ test "u and Backspace retrace" {
     and screen_after("dduuu").contains("Steps 4")
 }
 
+test "Backspace retraces on a terminal that sends it as Ctrl-H" {
+  expect screen_after("dd\x08\x08") == screen_after("dduu")
+}
+
 test "the spyglass sees her turned after going around a corner, until it's put away" {
   expect screen_after(" dddsa").contains("@↕") and screen_after(" dddsa").contains("[ ]")
   expect screen_after(" dddsa ") == screen_after("")
