@@ -59,6 +59,20 @@ test "Backspace retraces on a terminal that sends it as Ctrl-H" {
   expect screen_after("dd\x08\x08") == screen_after("dduu")
 }
 
+test "each named key does its job, whichever way the terminal sends it" {
+  (before, forms, same_as) = each(
+    ("", ["\x1b[A", "\x1bOA"], "w"),
+    ("", ["\x1b[B", "\x1bOB"], "s"),
+    ("", ["\x1b[C", "\x1bOC"], "d"),
+    ("", ["\x1b[D", "\x1bOD"], "a"),
+    ("d", ["\x7f", "\x08"], "u"),
+  )
+  expect screen_after("{before}{same_as}") != screen_after(before)
+  for form in forms {
+    expect screen_after("{before}{form}") == screen_after("{before}{same_as}")
+  }
+}
+
 test "the spyglass sees her turned after going around a corner, until it's put away" {
   expect screen_after(" dddsa").contains("@↕") and screen_after(" dddsa").contains("[ ]")
   expect screen_after(" dddsa ") == screen_after("")
