@@ -143,7 +143,7 @@ fn handle_keys(edit game: Game) {
   }
 
   if game.is_finished() and ui.is_pressed(:enter) { game.travel(1) }
-  if ui.is_pressed(:char('u')) or ui.is_pressed(:backspace) { game.retrace() }
+  if ui.is_pressed(:char('u')) or is_backspace_pressed() { game.retrace() }
   if ui.is_pressed(:char(' ')) { game.toggle_spyglass() }
   if game.spyglass is not none and ui.is_pressed(:escape) { game.toggle_spyglass() }
   if ui.is_pressed(:char('g')) { game.toggle_guide() }
@@ -151,4 +151,9 @@ fn handle_keys(edit game: Game) {
   if ui.is_pressed(:char('p')) { game.travel(-1) }
   if ui.is_pressed(:char('r')) { game.restart() }
   if ui.is_pressed(:char('q')) { ui.quit() }
+}
+
+// Some terminals send Backspace as Ctrl-H.
+fn is_backspace_pressed() -> Bool {
+  ui.is_pressed(:backspace) or ui.is_pressed(:char('h'), mods: :ctrl)
 }
