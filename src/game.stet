@@ -49,6 +49,7 @@ pub type Game {
 
 pub fn Game.new(seed: u32, number: WorldNumber) -> Game {
   claim result.state == result.world().start() and result.state.opened == 0
+  claim result.seed == seed and result.number == number and result.steps == 0
 
   stage = voyage.stage(seed, number)
   Game { seed, number, state: stage.offer.world.start(), stage: Frozen.of(stage) }
@@ -56,17 +57,26 @@ pub fn Game.new(seed: u32, number: WorldNumber) -> Game {
 
 pub fn Game.world(self) -> read World { @stage.offer.world }
 
-pub fn Game.is_finished(self) -> Bool { @world().is_finished(@state) }
+pub fn Game.is_finished(self) -> Bool {
+  spec world = @stage.offer.world
+  claim result == (@state.pose.tile == world.clock and @state.opened == world.pegs.size)
+
+  @world().is_finished(@state)
+}
 
 pub fn Game.restart(edit self) {
-  claim @state == @world().start()
+  claim @state == @world().start() and @seed == old @seed and @number == old @number
 
   self = Game.new(@seed, @number)
 }
 
 // Starts the world that's `change` later in the voyage, if there is one.
 pub fn Game.travel(edit self, change: Int) {
-  claim identical(self, old self) or @state == @world().start()
+  claim if 1 <= old @number + change <= Int.max_value() {
+    @state == @world().start() and @seed == old @seed and @number == old @number + change
+  } else {
+    identical(self, old self)
+  }
 
   sum = @number.checked_add(change) else return
   self = Game.new(@seed, WorldNumber.of(sum) else return)
