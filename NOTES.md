@@ -5,6 +5,12 @@
   changes nothing, and a loop turns the swing only if it goes around an odd number of corners.
 - **Should the swing or the ground turn on the screen?** Here the map is carried along with the
   pendulum, so the swing is always drawn from left to right, and a loop brings the ground back turned.
+- **Is a point where six tiles meet a corner?** World 6 has one between its arms, and most of the
+  larger random worlds do. It looks like a corner on the planet, but a walk around it is a half turn,
+  which leaves the swing as it was. So here it isn't one, and the map marks it like flat ground. It
+  could have a mark of its own, or such planets could be left out, which would change seeds' worlds.
+- **Should leaving a world ask first?** Here `r`, `n` and `p` drop the walk so far at once, and coming
+  back starts from home. The shortest way through a large world can be over 200 steps.
 
 ## Rules that always hold
 1. Retracing my path exactly brings me back with the swing that I started with.
@@ -31,5 +37,7 @@
 - The map shows a face at most once, and leaves out one that would touch a face that it doesn't join,
   even just at a point.
 - Sand shows the swing that she had when she last left a tile.
-- The planet and the legend beside the map are left out of a terminal under 72 by 12.
+- The planet and the legend beside the map are left out of a terminal under 72 by 12, or 72 by 13
+  while the guide is shown.
+- Esc or retracing a step also puts the spyglass away. The guide's arrows are for her, wherever it looks.
 - Nothing is saved. The title bar has the seed and the world's number, for coming back.

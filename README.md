@@ -47,6 +47,7 @@ the screen, is only tested.
 - A step is refused exactly when there's a wall, a shut gate, or a passage that's crosswise to the
   swing. The next gate opens exactly when you step on its pegs swinging along them.
 - A game starts at home, on the surface, with every gate shut, and you move only by those rules.
+  It's finished exactly when you're at the clock with every gate open.
 - Until you finish, retracing is never refused, even through gates and passages, and retracing as
   many steps as you took brings you back to the same tile with the same swing.
 - You can finish from wherever you've wandered, by retracing to home and following the world's route.
@@ -64,8 +65,9 @@ end at the clock with every gate open. It's also proved that a world gets at mos
   passage, and would be shorter if they were wide. These tests judge by a separate, plain version of
   the rules (src/model.tests), which whole games, with their sand, are also compared with.
 - The map joins only what's joined on the planet, along a side or at a point, and its walls, passages,
-  gates, corners and pegs are what you'd find there.
+  gates, corners and pegs are what you'd find there. So is the color of a cut that you can cross.
+- A message that shows some pegs shows them as the map does.
 
-Tests on fixed cases cover the keys, the messages, the small picture of the planet, and that a seed
+Tests on fixed cases cover the keys, some of the messages, the small picture of the planet, and that a seed
 keeps its worlds. That counting the tiles around a point ends, and finds at most 6 on the kind of
 planet that the game makes, is tested for every arrangement of the cubes there.
