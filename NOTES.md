@@ -1,16 +1,7 @@
 # Notes
 
 ## Open questions
-- **Does a swing have a front and a back?** The spec doesn't say. Here it's a line, so a half turn
-  changes nothing, and a loop turns the swing only if it goes around an odd number of corners.
-- **Should the swing or the ground turn on the screen?** Here the map is carried along with the
-  pendulum, so the swing is always drawn from left to right, and a loop brings the ground back turned.
-- **Is a point where six tiles meet a corner?** World 6 has one between its arms, and most of the
-  larger random worlds do. It looks like a corner on the planet, but a walk around it is a half turn,
-  which leaves the swing as it was. So here it isn't one, and the map marks it like flat ground. It
-  could have a mark of its own, or such planets could be left out, which would change seeds' worlds.
-- **Should leaving a world ask first?** Here `r`, `n` and `p` drop the walk so far at once, and coming
-  back starts from home. The shortest way through a large world can be over 200 steps.
+None.
 
 ## Rules that always hold
 1. Retracing my path exactly brings me back with the swing that I started with.
@@ -22,10 +13,17 @@
 6. I can't get stuck: I can take back any step by walking the other way.
 7. The map doesn't lie: tiles that touch on it, along a side or at a point, touch on the planet, the
    same way round.
+8. Whatever I do in other worlds, I come back to this one's walk exactly as I left it.
+9. No single key but quitting loses an unfinished walk.
+10. Retracing my path restores my swing, even if I visit other worlds on the way.
 
 ## Other rules
+- The swing is a line, with no front or back, so a half turn changes nothing.
+- The map is carried along with the swing, so a loop brings the ground back turned.
+- A point where six tiles meet isn't a corner, and has no mark.
 - Only the next gate's pegs can fall, and a gate that has opened stays open.
-- The last gate leads to the clock, and reaching the clock finishes the world. She then stays there.
+- The last gate leads to the clock, and reaching the clock finishes the world. She then stays there,
+  and the world stays finished, with its message, until it's started again.
 - The shortest walk to each row of pegs, from home or from the row before, arrives crosswise. Arriving
   lengthwise takes at least four more steps.
 - In a world with narrow passages, the search's route uses one, and would be shorter if they were wide.
@@ -40,4 +38,12 @@
 - The planet and the legend beside the map are left out of a terminal under 72 by 12, or 72 by 13
   while the guide is shown.
 - Esc or retracing a step also puts the spyglass away. The guide's arrows are for her, wherever it looks.
-- Nothing is saved. The title bar has the seed and the world's number, for coming back.
+- Each world keeps its walk for as long as the program runs: her tile and swing, the way up of the map,
+  the open gates, the count of steps, the sand, the message and the way home. She arrives with the
+  spyglass put away and the guide hidden. A world that she hasn't visited starts at home.
+- `r` starts just this world again. It asks first if the world is unfinished and the count of steps is
+  1 or more, even if she's back at home. The question comes before every other message, the spyglass's
+  too, and nothing else changes.
+- Only an `r` as the very next key says yes. Any other key withdraws the question, and then does its
+  usual job. Waiting or resizing the terminal doesn't withdraw it.
+- Nothing is written to disk. The title bar has the seed and the world's number, for another day.
