@@ -17,8 +17,9 @@ The map is the planet unfolded around you, like a paper model, and it unfolds af
 It's carried along with the pendulum, so **the swing is always left to right**. Walk around a corner
 `◆`, and the ground comes back turned: pegs that lay across the swing, `┇1┇`, now lie along it,
 `┅1┅`. A narrow passage lets you through when it's drawn `═`, and not when it's `║`. Two corners
-cancel out, so look for loops around an odd number. Where the map is cut, you can walk on, and the
-edge has the color of the face beyond.
+cancel out, so look for loops around an odd number. A point where six tiles meet looks like a corner,
+but it isn't one and has no mark: a walk around it leaves the swing as it was. Where the map is cut,
+you can walk on, and the edge has the color of the face beyond.
 
 | Key | |
 |-|-|

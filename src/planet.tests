@@ -66,3 +66,11 @@ test "a walk around an inner corner takes five steps, and turns the swing" {
   expect elbow.tiles_around(top.pose(), :right, :up) == 5
   expect home.tile == top and home.swing() == :y
 }
+
+test "a walk around a point where six tiles meet leaves the swing as it was" {
+  tripod = planet_of([(0, 0, 0), (1, 0, 0), (0, -1, 0), (0, 0, 1)])
+  start = Tile { cube: Point { x: 1, y: 0, z: 0 }, out: :plus_z }.pose()
+  home = walk(tripod, start, "LDRULD")
+  expect tripod.tiles_around(start, :left, :down) == 6
+  expect home.tile == start.tile and home.swing() == start.swing()
+}
