@@ -32,6 +32,8 @@ you can walk on, and the edge has the color of the face beyond.
 | `n`, `p` | go to the next or the previous world |
 | `q` | quit |
 
+Each world keeps its walk until you quit, so if you're stuck you can try another and come back.
+
 ## What's proved, and what's tested
 
 The proofs cover calls that return, and stop at the `Game`. Which key calls what, and everything on

@@ -1,4 +1,4 @@
-// A game in progress. This module knows nothing about the screen.
+// A game in progress, in one world. This module knows nothing about the screen.
 part game_laws
 
 import ./planet { Move, Pose, Tile }
@@ -34,8 +34,8 @@ pub type Game {
   path: List<Move> = [],
 }
   // Whatever key is pressed, she stays put, takes one step by the rules that the tour was checked
-  // against, or starts a world from its home.
-  claim every method except [restart, travel] {
+  // against, or starts again from home.
+  claim every method except [restart] {
     identical(@stage, old @stage)
       and (@state == old @state or any move: Move { @state == @world().advance(old @state, move) })
   }
@@ -70,17 +70,8 @@ pub fn Game.restart(edit self) {
   self = Game.new(@seed, @number)
 }
 
-// Starts the world that's `change` later in the voyage, if there is one.
-pub fn Game.travel(edit self, change: Int) {
-  claim if 1 <= old @number + change <= Int.max_value() {
-    @state == @world().start() and @seed == old @seed and @number == old @number + change
-  } else {
-    identical(self, old self)
-  }
-
-  sum = @number.checked_add(change) else return
-  self = Game.new(@seed, WorldNumber.of(sum) else return)
-}
+// The same walk, with the spyglass put away and the guide hidden.
+pub fn Game.without_aids(self) -> Game { Game { ..self, spyglass: none, guide: none } }
 
 pub fn Game.viewpoint(self) -> Pose { @spyglass else @state.pose }
 

@@ -25,13 +25,6 @@ test "walking into a gate isn't a step" {
   expect game.event == :blocked(:shut_gate(0)) and game.steps == 0
 }
 
-test "the voyage stops at both ends" {
-  var first = Game.new(1, 1), last = Game.new(1, Int.max_value())
-  first.travel(-1)
-  last.travel(1)
-  expect first.number == 1 and last.number == Int.max_value()
-}
-
 test "retracing any walk leads home with the same swing" (seed: u32, world: u8, moves: List<Move>) {
   var game = Game.new(seed, 1 + world % 9)
   for move in moves { game.walk(move) }

@@ -7,6 +7,7 @@ import screen_io { ScreenIo }
 import terminal
 import extra/term_ui as ui
 import ./game { Game }
+import ./journey { Journey }
 import ./voyage { WorldNumber }
 import ./view
 
@@ -25,10 +26,10 @@ const random_seeds = 100_000
 const time_to_stop = 5s
 
 // Takes over the terminal, runs the view until it ends, and then puts the terminal back.
-fn run_on_screen(edit game: Game) -> ui.Ending {
+fn run_on_screen(edit journey: Journey) -> ui.Ending {
   (ending, received) = terminal.full_screen(time_to_stop, screen => with ScreenIo = screen.io() {
     ui.run(
-      edit game,
+      edit journey,
       ui.Options { uses_mouse: false },
       (edit draft, edit provider) => with ui.View = edit provider { view.show(edit draft) },
     )
@@ -41,8 +42,9 @@ fn run_on_screen(edit game: Game) -> ui.Ending {
 
 fn main() -> u8 {
   options = cli.read<Options>("pendulum") catch e { return cli.report(e) }
-  var game = Game.new(options.seed else u32(Random.below(random_seeds)), options.world)
-  ending = run_on_screen(edit game) catch e {
+  seed = options.seed else u32(Random.below(random_seeds))
+  var journey = Journey(Game.new(seed, options.world))
+  ending = run_on_screen(edit journey) catch e {
     return io.report(1, "pendulum: can't use the terminal: {e}")
   }
 

@@ -2,6 +2,7 @@
 import extra/term_ui as ui
 import extra/tui { Key, Run, Style }
 import ./game { Game }
+import ./journey { Journey }
 import ./map { Scene }
 import ./planet { Move }
 import ./globe
@@ -42,7 +43,8 @@ table keys_for(move: Move) -> [Key; 3] {
 }
 
 // This runs again after every key or timer, so the game changes only inside a key's `if`.
-pub fn show(edit game: Game) {
+pub fn show(edit journey: Journey) {
+  game = journey.game
   _ = ui.every("beat", beat)
   bob_is_left = ui.elapsed().ms() / beat.ms() % 2 == 0
   scene = Scene {
@@ -71,7 +73,7 @@ pub fn show(edit game: Game) {
     )
   })
 
-  handle_keys(edit game)
+  handle_keys(edit journey)
 }
 
 fn title_bar(game: Game) {
@@ -135,21 +137,21 @@ fn message(game: Game) -> Text {
   }
 }
 
-fn handle_keys(edit game: Game) {
+fn handle_keys(edit journey: Journey) {
   for move in Move.all {
     for key in keys_for(move) {
-      if ui.is_pressed(key) { game.steer(move) }
+      if ui.is_pressed(key) { journey.obey(:steer(move)) }
     }
   }
 
-  if game.is_finished() and ui.is_pressed(:enter) { game.travel(1) }
-  if ui.is_pressed(:char('u')) or is_backspace_pressed() { game.retrace() }
-  if ui.is_pressed(:char(' ')) { game.toggle_spyglass() }
-  if game.spyglass is not none and ui.is_pressed(:escape) { game.toggle_spyglass() }
-  if ui.is_pressed(:char('g')) { game.toggle_guide() }
-  if ui.is_pressed(:char('n')) { game.travel(1) }
-  if ui.is_pressed(:char('p')) { game.travel(-1) }
-  if ui.is_pressed(:char('r')) { game.restart() }
+  if journey.game.is_finished() and ui.is_pressed(:enter) { journey.obey(:travel(1)) }
+  if ui.is_pressed(:char('u')) or is_backspace_pressed() { journey.obey(:retrace) }
+  if ui.is_pressed(:char(' ')) { journey.obey(:toggle_spyglass) }
+  if journey.game.spyglass is not none and ui.is_pressed(:escape) { journey.obey(:toggle_spyglass) }
+  if ui.is_pressed(:char('g')) { journey.obey(:toggle_guide) }
+  if ui.is_pressed(:char('n')) { journey.obey(:travel(1)) }
+  if ui.is_pressed(:char('p')) { journey.obey(:travel(-1)) }
+  if ui.is_pressed(:char('r')) { journey.obey(:restart) }
   if ui.is_pressed(:char('q')) { ui.quit() }
 }
 

@@ -1,16 +1,16 @@
 // A Session runs the view with no terminal.
 import ./samples { kinds_of_world }
 
-fn render(edit session: ui.Session, edit game: Game) -> Text {
-  session.render((edit provider) => with ui.View = edit provider { show(edit game) }).text()
+fn render(edit session: ui.Session, edit journey: Journey) -> Text {
+  session.render((edit provider) => with ui.View = edit provider { show(edit journey) }).text()
 }
 
 // Returns the text on the screen after these keys are typed in the first world.
 fn screen_after(keys: Str) -> Text {
   // At this width there's no legend, whose marks could be taken for the map's.
-  var game = Game.new(1, 1), session = ui.Session.new((70, 24))
+  var journey = Journey(Game.new(1, 1)), session = ui.Session.new((70, 24))
   session.send_keys(keys)
-  render(edit session, edit game)
+  render(edit session, edit journey)
 }
 
 // The keys that finish the first world, given those for up, down, left and right.
@@ -37,10 +37,10 @@ test "r starts the same world again" {
 }
 
 test "the pendulum swings by itself" {
-  var game = Game.new(1, 1), session = ui.Session.new((70, 24))
-  expect render(edit session, edit game).contains("●@─")
+  var journey = Journey(Game.new(1, 1)), session = ui.Session.new((70, 24))
+  expect render(edit session, edit journey).contains("●@─")
   session.advance(beat)
-  expect render(edit session, edit game).contains("─@●")
+  expect render(edit session, edit journey).contains("─@●")
 }
 
 test "a loop around a corner brings her back across her own sand" {
@@ -84,8 +84,8 @@ test "g shows the guide and hides it again" {
 
 test "the screen can be drawn at any size, and has a side panel when there's room" {
   size = (each(0, 1, 20, 72, 300), each(0, 1, 5, 12, 13, 100))
-  var game = Game.new(1, 8), session = ui.Session.new(size)
-  screen = render(edit session, edit game)
+  var journey = Journey(Game.new(1, 8)), session = ui.Session.new(size)
+  screen = render(edit session, edit journey)
   expect screen.contains("narrow passages") == (size.0 >= 72 and size.1 >= 12)
 }
 
@@ -93,9 +93,10 @@ test "u walks back through the gates and passages of a largest world, all the wa
   var game = Game.new(1, 18), session = ui.Session.new((70, 24))
   (tour, home) = (copy game.stage.offer.tour, game.state.pose)
   for move in tour[..tour.size - 1] { game.steer(move) }
+  var journey = Journey(game)
   session.send_keys("u".repeat(tour.size))
-  expect render(edit session, edit game).contains("Gates 4/4  Steps {2 * (tour.size - 1)}")
-  expect game.state.pose == home
+  expect render(edit session, edit journey).contains("Gates 4/4  Steps {2 * (tour.size - 1)}")
+  expect journey.game.state.pose == home
 }
 
 test "it says that there's no shorter way only if she took a shortest one" {
@@ -121,8 +122,8 @@ test "a message that shows some pegs shows them as the map does" (
     var game = Game.new(seed, number)
     tour = copy game.stage.offer.tour
     for move in tour.first_items(head_start % tour.size) + moves { game.steer(move) }
-    var session = ui.Session.new((70, 24))
-    (screen, said) = (render(edit session, edit game), message(game))
+    var journey = Journey(game), session = ui.Session.new((70, 24))
+    (screen, said) = (render(edit session, edit journey), message(game))
     for row in 1..=game.world().pegs.size {
       looks = ["┅{row}┅", "┇{row}┇"]
       if not looks.any(look => said.contains(look)) { continue }
@@ -131,4 +132,45 @@ test "a message that shows some pegs shows them as the map does" (
       }
     }
   }
+}
+
+fn says(screen: Str, words: Str) -> Bool { screen.words().list().join(" ").contains(words) }
+
+test "she comes back to a world as she left it, and can finish it" {
+  left = screen_after("dddsaass")
+  expect says(left, "Gates 1/1 Steps 8") and says(left, "Clack, clack, clack!")
+  expect says(screen_after("dddsaassn"), "World 2: The Knot Garden Gates 0/1 Steps 0")
+  expect screen_after("dddsaassnp") == left
+  expect says(screen_after("dddsaassnpds"), "That took 10 steps")
+}
+
+test "she can retrace all the way home after a walk in another world, which is kept too" {
+  back = screen_after("dddsaandddp")
+  expect says(back, "World 1: The Die Gates 0/1 Steps 6")
+  expect back.lines()[1..21].any(line => line.contains("┅1┅"))
+
+  home = screen_after("dddsaandddpuuuuuu")
+  expect says(home, "Steps 12") and home == screen_after("dddsaauuuuuu")
+  expect home.lines()[1..21].any(line => line.contains("┇1┇"))
+  expect says(screen_after("dddsaandddpuuuuuun"), "World 2: The Knot Garden Gates 0/1 Steps 3")
+}
+
+test "a finished world stays finished until it's started again" {
+  back = screen_after("wawwddds\rp")
+  expect says(back, "World 1") and says(back, "That took 8 steps, and there's no shorter way")
+  expect says(screen_after("wawwddds\rpr"), "Gates 0/1 Steps 0")
+  expect screen_after("wawwddds\rpr") == screen_after("")
+}
+
+test "Enter leads back to the next world's walk" {
+  expect screen_after("ndddpwawwddds\r") == screen_after("nddd")
+}
+
+test "she arrives with the spyglass put away and the guide hidden" {
+  expect screen_after("dddg dnp") == screen_after("ddd")
+  expect screen_after("ndddpg dn") == screen_after("nddd")
+}
+
+test "a world keeps its message even if she hasn't taken a step there" {
+  expect says(screen_after("anp"), "Steps 0") and says(screen_after("anp"), "Gate 1 is shut")
 }
