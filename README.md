@@ -27,7 +27,7 @@ you can walk on, and the edge has the color of the face beyond.
 | `u` or Backspace | retrace a step |
 | Space | take out the spyglass, which looks around without walking, or put it away |
 | `g` | show or hide the next steps of a shortest way to finish |
-| `r` | start this world again |
+| `r` | start this world again. If that would drop an unfinished walk, it asks first, and a second `r` says yes |
 | Enter | go on from a finished world |
 | `n`, `p` | go to the next or the previous world |
 | `q` | quit |

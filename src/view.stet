@@ -1,8 +1,8 @@
 // What the screen shows, and what each key does.
 import extra/term_ui as ui
-import extra/tui { Key, Run, Style }
+import extra/tui { Key, Mods, Run, Style }
 import ./game { Game }
-import ./journey { Journey }
+import ./journey { Command, Journey }
 import ./map { Scene }
 import ./planet { Move }
 import ./globe
@@ -42,7 +42,7 @@ table keys_for(move: Move) -> [Key; 3] {
   :right => [:right, :char('d'), :char('l')]
 }
 
-// This runs again after every key or timer, so the game changes only inside a key's `if`.
+// This runs again after every key or timer, so the game changes only in a key's handler.
 pub fn show(edit journey: Journey) {
   game = journey.game
   _ = ui.every("beat", beat)
@@ -63,7 +63,7 @@ pub fn show(edit journey: Journey) {
     }))
 
     if game.guide is some(moves) and not moves.is_empty() { guide_line(moves) }
-    ui.column(height: :fixed(2), padding: (1, 0), () => ui.text(message(game), style: Style {
+    ui.column(height: :fixed(2), padding: (1, 0), () => ui.text(message(journey), style: Style {
       bold: true,
     }))
 
@@ -106,7 +106,12 @@ fn guide_line(moves: [Move]) {
   })
 }
 
-fn message(game: Game) -> Text {
+fn message(journey: Journey) -> Text {
+  if journey.is_asking {
+    return "Press r again to start this world afresh. Any other key carries on."
+  }
+
+  game = journey.game
   if game.spyglass is not none {
     return "Spyglass: the arrows look around, and the map shows things as you'd find them if you walked the same way. Space puts it away."
   }
@@ -138,24 +143,33 @@ fn message(game: Game) -> Text {
 }
 
 fn handle_keys(edit journey: Journey) {
-  for move in Move.all {
-    for key in keys_for(move) {
-      if ui.is_pressed(key) { journey.obey(:steer(move)) }
-    }
-  }
+  // Every key counts, since even one with no job withdraws the question. Each is then passed on, so
+  // that Ctrl-C and Ctrl-Z still work.
+  ui.intercept_keys(event => {
+    journey.obey(
+      if event is :key(key, mods) { command_for(journey.game, key, mods) } else { :carry_on }
+    )
+    false
+  })
 
-  if journey.game.is_finished() and ui.is_pressed(:enter) { journey.obey(:travel(1)) }
-  if ui.is_pressed(:char('u')) or is_backspace_pressed() { journey.obey(:retrace) }
-  if ui.is_pressed(:char(' ')) { journey.obey(:toggle_spyglass) }
-  if journey.game.spyglass is not none and ui.is_pressed(:escape) { journey.obey(:toggle_spyglass) }
-  if ui.is_pressed(:char('g')) { journey.obey(:toggle_guide) }
-  if ui.is_pressed(:char('n')) { journey.obey(:travel(1)) }
-  if ui.is_pressed(:char('p')) { journey.obey(:travel(-1)) }
-  if ui.is_pressed(:char('r')) { journey.obey(:restart) }
   if ui.is_pressed(:char('q')) { ui.quit() }
 }
 
-// Some terminals send Backspace as Ctrl-H.
-fn is_backspace_pressed() -> Bool {
-  ui.is_pressed(:backspace) or ui.is_pressed(:char('h'), mods: :ctrl)
+fn command_for(game: Game, key: Key, mods: Mods) -> Command {
+  // Some terminals send Backspace as Ctrl-H.
+  if key == :char('h') and mods is :ctrl { return :retrace }
+  if mods is not :plain { return :carry_on }
+  if Move.all.first_where(move => keys_for(move).has(key)) is some(move) { return :steer(move) }
+
+  match key {
+    :enter if game.is_finished() => :travel(1)
+    :char('u') | :backspace => :retrace
+    :char(' ') => :toggle_spyglass
+    :escape if game.spyglass is not none => :toggle_spyglass
+    :char('g') => :toggle_guide
+    :char('n') => :travel(1)
+    :char('p') => :travel(-1)
+    :char('r') => :restart
+    else => :carry_on
+  }
 }

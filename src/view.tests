@@ -123,7 +123,7 @@ test "a message that shows some pegs shows them as the map does" (
     tour = copy game.stage.offer.tour
     for move in tour.first_items(head_start % tour.size) + moves { game.steer(move) }
     var journey = Journey(game), session = ui.Session.new((70, 24))
-    (screen, said) = (render(edit session, edit journey), message(game))
+    (screen, said) = (render(edit session, edit journey), message(journey))
     for row in 1..=game.world().pegs.size {
       looks = ["┅{row}┅", "┇{row}┇"]
       if not looks.any(look => said.contains(look)) { continue }
@@ -173,4 +173,89 @@ test "she arrives with the spyglass put away and the guide hidden" {
 
 test "a world keeps its message even if she hasn't taken a step there" {
   expect says(screen_after("anp"), "Steps 0") and says(screen_after("anp"), "Gate 1 is shut")
+}
+
+const question = "Press r again to start this world afresh. Any other key carries on."
+
+test "r asks before it drops a walk, and changes nothing else" {
+  (before, asked) = (screen_after("dddsaass"), screen_after("dddsaassr"))
+  expect says(asked, question) and says(asked, "Gates 1/1 Steps 8")
+  expect asked.lines()[..21] == before.lines()[..21]
+  expect screen_after("dddsaassrr") == screen_after("")
+  expect screen_after("dddsaassrrnp") == screen_after("")
+}
+
+test "a later r asks anew" {
+  expect screen_after("ddrd") == screen_after("ddd") and says(screen_after("ddrd"), "Steps 3")
+  expect says(screen_after("ddrdr"), question) and says(screen_after("ddrdr"), "Steps 3")
+  expect screen_after("ddrdrx") == screen_after("ddd")
+  expect screen_after("ddrdrxr") == screen_after("ddrdr")
+}
+
+test "the question comes before the spyglass's message, and doesn't wait for her to come back" {
+  asked = screen_after("dddg r")
+  expect says(asked, question) and says(asked, "Guide:") and not says(asked, "Spyglass")
+  expect screen_after("dddg rnp") == screen_after("ddd")
+  expect says(screen_after("dddg rnpr"), question) and says(screen_after("dddg rnpr"), "Steps 3")
+}
+
+test "starting a world again leaves the other worlds' walks" {
+  expect says(screen_after("dddndddwrr"), "World 2: The Knot Garden Gates 0/1 Steps 0")
+  expect says(screen_after("dddndddwrrp"), "World 1: The Die Gates 0/1 Steps 3")
+}
+
+test "r asks even at home, and waiting or resizing doesn't withdraw the question" {
+  var journey = Journey(Game.new(1, 1)), session = ui.Session.new((70, 24))
+  session.send_keys("dur")
+  asked = render(edit session, edit journey)
+  expect says(asked, question) and says(asked, "Steps 2")
+
+  session.advance(2s)
+  expect says(render(edit session, edit journey), question)
+  session.resize((100, 30))
+  expect says(render(edit session, edit journey), question)
+  session.send_keys("r")
+  expect says(render(edit session, edit journey), "Steps 0")
+}
+
+test "r acts at once if she has taken no steps" { expect screen_after("ag dr") == screen_after("") }
+
+test "any other key withdraws the question, and then does its usual job" {
+  walk = each("ddd", "dddg ", "nddd", "daa")
+  key = each(
+    "w",
+    "a",
+    "\x1b[A",
+    "u",
+    "\x7f",
+    "\x08",
+    " ",
+    "g",
+    "n",
+    "p",
+    "\r",
+    "\x1b",
+    "x",
+    "R",
+    "é",
+    "\t",
+    "\x1b[Z",
+    "\x1bOP",
+    "\x1b[5~",
+    "\x1b[1;5A",
+    "\x1br",
+    "\x12",
+    "\x0c",
+    "\x1a",
+    "\x1b[200~r\x1b[201~",
+  )
+  expect says(screen_after("{walk}r"), question)
+  expect screen_after("{walk}r{key}") == screen_after("{walk}{key}")
+}
+
+test "q quits at once while the question shows" {
+  var journey = Journey(Game.new(1, 1)), session = ui.Session.new((70, 24))
+  session.send_keys("drq")
+  _ = render(edit session, edit journey)
+  expect session.has_quit()
 }
