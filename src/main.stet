@@ -9,6 +9,7 @@ import extra/term_ui as ui
 import ./game { Game }
 import ./journey { Journey }
 import ./voyage { WorldNumber }
+import ./keyboard
 import ./view
 
 // Carry a pendulum around the corners of small blocky planets.
@@ -28,11 +29,13 @@ const time_to_stop = 5s
 // Takes over the terminal, runs the view until it ends, and then puts the terminal back.
 fn run_on_screen(edit journey: Journey) -> ui.Ending {
   (ending, received) = terminal.full_screen(time_to_stop, screen => with ScreenIo = screen.io() {
-    ui.run(
-      edit journey,
-      ui.Options { uses_mouse: false },
-      (edit draft, edit provider) => with ui.View = edit provider { view.show(edit draft) },
-    )
+    with ScreenIo = keyboard.EveryKey {} {
+      ui.run(
+        edit journey,
+        ui.Options { uses_mouse: false },
+        (edit draft, edit provider) => with ui.View = edit provider { view.show(edit draft) },
+      )
+    }
   })
 
   // If a signal stopped the program, it exits by that signal once main has returned.
