@@ -259,3 +259,58 @@ test "q quits at once while the question shows" {
   _ = render(edit session, edit journey)
   expect session.has_quit()
 }
+
+type Typed =
+  | up
+  | down
+  | left
+  | right
+  | retrace
+  | spyglass
+  | guide
+  | next
+  | previous
+  | enter
+  | restart
+  | stray
+
+table bytes_for(typed: Typed) -> Str {
+  :up       => "w"
+  :down     => "s"
+  :left     => "a"
+  :right    => "d"
+  :retrace  => "u"
+  :spyglass => " "
+  :guide    => "g"
+  :next     => "n"
+  :previous => "p"
+  :enter    => "\r"
+  :restart  => "r"
+  :stray    => "x"
+}
+
+// The plain version has a separate game for each world, and remembers the key before. Random steps
+// seldom finish a world, so she follows the first one's tour for a while first.
+test "any keys leave each world as if she had played it alone" (head_start: u8, keys: List<Typed>) {
+  var games: List<Game> = [Game.new(1, 1)], at = 0, asked = false
+  for move in copy games[0].stage.offer.tour.first_items(head_start % 10) { games[0].steer(move) }
+  var journey = Journey(games[0]), session = ui.Session.new((70, 24))
+  for key in keys {
+    edit game = games[at]
+    asked = key is :restart and not asked and game.steps >= 1 and not game.is_finished()
+    goes_on = key is :next or (key is :enter and game.is_finished())
+    goes_back = key is :previous and at > 0
+    if Move.from_name(key.name) is some(move) { game.steer(move) }
+    if key is :retrace { game.retrace() }
+    if key is :restart and not asked { game = Game.new(1, at + 1) }
+    leaves = goes_on or goes_back
+    if key is :spyglass or (leaves and game.spyglass is not none) { game.toggle_spyglass() }
+    if key is :guide or (leaves and game.guide is not none) { game.toggle_guide() }
+    at += Int(goes_on) - Int(goes_back)
+    if at == games.size { games.push(Game.new(1, at + 1)) }
+
+    session.send_keys(bytes_for(key))
+    expect says(render(edit session, edit journey), question) == asked
+    expect journey.game == games[at]
+  }
+}

@@ -1,6 +1,6 @@
 // Types into the built program, PROGRAM, on a terminal of its own, and plays one of the largest
-// worlds to its end by following the guide. The program picks the seed, and a failure prints the
-// screen, which shows it.
+// worlds to its end by following the guide. Halfway, it strays onto r and visits the next world.
+// The program picks the seed, and a failure prints the screen, which shows it.
 import exec
 import net
 import settings
@@ -51,6 +51,15 @@ fn main() {
   wait_for(terminal, edit screen, "to go)")
   steps = steps_to_go(screen.frame(0).text()) else panic("the guide has no count")
   for left in reverse 0..steps {
+    if left == steps / 2 {
+      terminal.add("r".bytes)
+      wait_for(terminal, edit screen, "Press r again")
+      terminal.add("n".bytes)
+      wait_for(terminal, edit screen, "World 21:")
+      terminal.add("pg".bytes)
+      wait_for(terminal, edit screen, "({left + 1} steps")
+    }
+
     terminal.add(guided_key(screen.frame(0).text()).bytes)
     wait_for(terminal, edit screen, if left == 0 { "Press Enter" } else { "({left} step" })
   }
@@ -58,6 +67,8 @@ fn main() {
   wait_for(terminal, edit screen, "Gates 4/4")
   terminal.add("\r".bytes)
   wait_for(terminal, edit screen, "World 21:")
+  terminal.add("p".bytes)
+  wait_for(terminal, edit screen, "That took {steps} steps")
   terminal.add("q".bytes)
 
   // Read to the end, since it can't end while the terminal's buffer is full.
