@@ -31,7 +31,7 @@ pub type Game {
   // A shortest way to finish from here, while the guide is on.
   pub readonly guide: List<Move>? = none,
   // The moves that lead here from home, without those that have been retraced.
-  path: List<Move> = [],
+  pub readonly path: List<Move> = [],
 }
   // Whatever key is pressed, she stays put, takes one step by the rules that the tour was checked
   // against, or starts again from home.
@@ -66,12 +66,17 @@ pub fn Game.is_finished(self) -> Bool {
 
 pub fn Game.restart(edit self) {
   claim @state == @world().start() and @seed == old @seed and @number == old @number
+  claim @steps == 0
 
   self = Game.new(@seed, @number)
 }
 
 // The same walk, with the spyglass put away and the guide hidden.
-pub fn Game.without_aids(self) -> Game { Game { ..self, spyglass: none, guide: none } }
+pub fn Game.without_aids(self) -> Game {
+  claim is_same_walk(result, self) and result.spyglass is none and result.guide is none
+
+  Game { ..self, spyglass: none, guide: none }
+}
 
 pub fn Game.viewpoint(self) -> Pose { @spyglass else @state.pose }
 
@@ -93,6 +98,7 @@ pub fn Game.steer(edit self, move: Move) {
   claim @state == if is_walking { @world().advance(old @state, move) } else { old @state }
   claim @steps == old @steps + Int(is_walking and @world().is_clear(old @state, move))
   claim (@spyglass is none) == (old @spyglass is none)
+  claim goes_on_from(self, old self)
 
   if @spyglass is some(pose) { @spyglass = @world().planet.step(pose, move) } else { @walk(move) }
 }
@@ -108,6 +114,8 @@ pub fn Game.retrace(edit self) {
   } else {
     identical(self, old self)
   }
+
+  claim goes_on_from(self, old self)
 
   last = @path.last() else return
   proof the_way_back_is_open(@world(), @path, @state)

@@ -1,6 +1,35 @@
 // What holds of any game, whatever keys have been pressed so far.
 part of game
 
+// These differ at most in the spyglass and the guide.
+pub spec fn is_same_walk(one: Game, other: Game) -> Bool {
+  one.seed == other.seed
+    and one.number == other.number
+    and identical(one.stage, other.stage)
+    and one.state == other.state
+    and one.steps == other.steps
+    and one.event == other.event
+    and identical(one.sand, other.sand)
+    and one.path == other.path
+}
+
+// It's the same walk, or that walk and one more step, which may be a step back.
+pub spec fn goes_on_from(later: Game, walk: Game) -> Bool {
+  if not identical(later.stage, walk.stage) { return false }
+  if later.steps == walk.steps {
+    return later.state == walk.state
+      and later.path == walk.path
+      and identical(later.sand, walk.sand)
+  }
+
+  later.steps == walk.steps + 1
+    and later.state.opened >= walk.state.opened
+    and (walk.path.is_prefix_of(later.path)
+      or later.path == walk.path[..max(walk.path.size - 1, 0)])
+    and later.path.size <= walk.path.size + 1
+    and every tile, _ in walk.sand { later.sand.has(tile) }
+}
+
 // Whatever she tries, retracing as many steps as she took brings her back to the same tile with the
 // same swing, unless she has reached the clock and finished.
 pub fn retracing_leads_back(take game: Game, moves: [Move]) -> Bool {

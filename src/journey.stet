@@ -1,5 +1,7 @@
 // The game in each world that she has visited. This module knows nothing about the screen.
-import ./game { Game }
+part journey_laws
+
+import ./game { Game, goes_on_from, is_same_walk }
 import ./planet { Move }
 import ./voyage { WorldNumber }
 
@@ -22,10 +24,41 @@ pub type Journey {
   waiting: Map<WorldNumber, Frozen<Game>> = Map(),
 }
   claim every number, other in @waiting { other.number == number and other.seed == @game.seed }
+  claim every _, other in @waiting { other.spyglass is none and other.guide is none }
 
-pub fn Journey.new(take game: Game) -> Journey { Journey { game } }
+pub fn Journey.new(take game: Game) -> Journey {
+  claim identical(result.game, old game) and not result.is_asking
+
+  Journey { game }
+}
 
 pub fn Journey.obey(edit self, command: Command) {
+  spec before = old @game
+  claim if command is :steer(move) and before.spyglass is none and not before.is_finished() {
+    @game.state == before.world().advance(before.state, move)
+  }
+
+  claim if command is :retrace {
+    if before.path.is_empty() or before.is_finished() {
+      identical(@game, before)
+    } else {
+      @game.path == before.path[..before.path.size - 1] and identical(@game.stage, before.stage)
+    }
+  }
+
+  // Only a restart asks, and only the very next command can say yes.
+  claim @is_asking
+    == (command is :restart
+      and not old @is_asking
+      and before.steps >= 1
+      and not before.is_finished())
+  claim if @is_asking or command is :carry_on { identical(@game, before) }
+  claim if command is :restart and not @is_asking {
+    @game.state == @game.world().start() and @game.steps == 0
+  }
+
+  claim @game.seed == before.seed and (command is :travel(_) or @game.number == before.number)
+
   was_asking = replace(edit @is_asking, false)
   match command {
     :steer(move) => @game.steer(move)
@@ -43,9 +76,20 @@ fn has_walk_to_lose(game: Game) -> Bool { game.steps > 0 and not game.is_finishe
 
 fn Journey.travel(edit self, change: Int) {
   claim if 1 <= old @game.number + change <= Int.max_value() {
-    @game.seed == old @game.seed and @game.number == old @game.number + change
+    @game.seed == old @game.seed
+      and @game.number == old @game.number + change
+      and @game.spyglass is none
+      and @game.guide is none
   } else {
     identical(self, old self)
+  }
+
+  claim if (old self).game_in(@game.number) is none {
+    @game.state == @game.world().start() and @game.steps == 0
+  }
+
+  claim every number: WorldNumber {
+    if (old self).game_in(number) is some(walk) { @keeps(walk) }
   }
 
   sum = @game.number.checked_add(change) else return

@@ -1,0 +1,77 @@
+// What holds of any journey, whatever keys have been pressed so far.
+part of journey
+
+// The game in that world, if she has been there.
+spec fn Journey.game_in(self, number: WorldNumber) -> Game? {
+  if number == @game.number { @game } else { @waiting.get(number)?.value }
+}
+
+spec fn Journey.keeps(self, walk: Game) -> Bool {
+  @game_in(walk.number) is some(kept) and is_same_walk(kept, walk)
+}
+
+// She goes `change` worlds along, and does these things in any worlds but the one that she left.
+pub data Outing { change: Int, commands: List<Command> }
+
+// Whatever she does in other worlds, she comes back to this one's walk as she left it.
+pub fn go_and_come_back(edit journey: Journey, outing: Outing) {
+  claim is_same_walk(journey.game, old journey.game)
+
+  number = journey.game.number
+  journey.obey(:travel(outing.change))
+  for command in outing.commands {
+    invariant journey.keeps(old journey.game)
+
+    if journey.game.number == number { return }
+    journey.obey(command)
+  }
+
+  journey.obey(:travel(number - journey.game.number))
+}
+
+// Retracing as many steps as she took brings her back to the same tile with the same swing, even
+// with an outing before any step, unless she has reached the clock and finished.
+pub fn retracing_leads_back(take journey: Journey, moves: [Move], outings: [Outing]) -> Bool {
+  claim result
+
+  (start, steps) = (journey.game.state.pose, journey.game.steps)
+  spec stage = journey.game.stage
+  spec path = journey.game.path
+  for at, move in moves {
+    invariant identical(journey.game.stage, stage)
+    invariant path.is_prefix_of(journey.game.path)
+    invariant journey.game.path.size - path.size == journey.game.steps - steps
+
+    if outings.get(at) is some(outing) { go_and_come_back(edit journey, outing) }
+    journey.obey(:steer(move))
+  }
+
+  taken = journey.game.steps - steps
+  for done in 0..taken {
+    invariant identical(journey.game.stage, stage)
+    invariant journey.game.is_finished()
+      or (path.is_prefix_of(journey.game.path)
+        and journey.game.path.size == path.size + taken - done)
+
+    if outings.get(moves.size + done) is some(outing) { go_and_come_back(edit journey, outing) }
+    journey.obey(:retrace)
+  }
+
+  journey.game.is_finished() or journey.game.state.pose == start
+}
+
+// No command loses an unfinished walk in any world, unless it's a restart that answers the
+// question.
+pub fn no_single_key_loses_a_walk(edit journey: Journey, command: Command) {
+  spec says_yes = old journey.is_asking and command is :restart
+  claim every number: WorldNumber {
+    if (old journey).game_in(number) is some(walk)
+        and walk.steps >= 1
+        and not walk.is_finished()
+        and not says_yes {
+      journey.game_in(number) is some(later) and goes_on_from(later, walk)
+    }
+  }
+
+  journey.obey(command)
+}
