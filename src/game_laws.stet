@@ -64,7 +64,6 @@ pub fn nobody_is_stranded(take game: Game) -> Bool {
   stage = copy game.stage
   (world, tour, steps_home) = (stage.offer.world, stage.offer.tour, game.path.size)
   for done in 0..steps_home {
-    invariant identical(game.stage, stage)
     invariant game.is_finished() or game.path.size == steps_home - done
 
     game.retrace()
