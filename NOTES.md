@@ -1,7 +1,8 @@
 # Notes
 
 ## Open questions
-None.
+- **Should holding `r` down count as a yes?** A terminal sends a held key as many presses, so here it
+  asks and then starts again. Ruling that out would take a pause, or another key for yes.
 
 ## Rules that always hold
 1. Retracing my path exactly brings me back with the swing that I started with.
@@ -45,5 +46,5 @@ None.
   1 or more, even if she's back at home. The question comes before every other message, the spyglass's
   too, and nothing else changes.
 - Only an `r` as the very next key says yes. Any other key withdraws the question, and then does its
-  usual job. Waiting or resizing the terminal doesn't withdraw it.
+  usual job. A paste withdraws it too. Waiting or resizing the terminal doesn't.
 - Nothing is written to disk. The title bar has the seed and the world's number, for another day.

@@ -36,8 +36,8 @@ Each world keeps its walk until you quit, so if you're stuck you can try another
 
 ## What's proved, and what's tested
 
-The proofs cover calls that return, and stop at the `Game`. Which key calls what, and everything on
-the screen, is only tested.
+The proofs cover calls that return, and stop at the `Journey`, which takes one command for each
+key. Which key gives which command, and everything on the screen, is only tested.
 
 **Proved for every planet and every path** (src/laws.stet and src/loop_laws.stet):
 - Retracing a path over the surface restores your position and your swing.
@@ -57,6 +57,15 @@ the screen, is only tested.
 - The search finds a way to finish if there is one, and none is shorter. So a world's route is a
   shortest one, and so is the guide's from where you stand (src/search.stet).
 
+**Proved for every journey among the worlds** (src/journey.stet and src/journey_laws.stet):
+- Whatever you do in other worlds, you come back to this one's walk exactly as you left it. You arrive
+  with the spyglass put away and the guide hidden, and at home if the world is new to you.
+- Retracing brings you back to the same tile with the same swing, even if you visit other worlds
+  between any of the steps, unless you finish on the way.
+- No command loses an unfinished walk in any world, except a restart that answers the question.
+- A restart asks exactly when this world is unfinished, you've taken a step, and the question isn't
+  already showing. Asking leaves the game as it was, and any other command withdraws the question.
+
 **Checked each time that a world is made** (src/search.stet): home is on the surface, and the route
 that the search found is replayed by the game's own rules. It's proved that this can't be skipped, and
 that the replay accepts exactly the routes that are never blocked, go through every gate in order, and
@@ -70,6 +79,8 @@ end at the clock with every gate open. It's also proved that a world gets at mos
 - The map joins only what's joined on the planet, along a side or at a point, and its walls, passages,
   gates, corners and pegs are what you'd find there. So is the color of a cut that you can cross.
 - A message that shows some pegs shows them as the map does.
+
+Generated keys, on one seed, are compared with a separate game for each world.
 
 Tests on fixed cases cover the keys, some of the messages, the small picture of the planet, and that a seed
 keeps its worlds. That counting the tiles around a point ends, and finds at most 6 on the kind of
