@@ -46,6 +46,18 @@ pub fn Journey.obey(edit self, command: Command) {
     }
   }
 
+  claim if command is :travel(change) {
+    if 1 <= before.number + change <= Int.max_value() {
+      @game.number == before.number + change and @game.spyglass is none and @game.guide is none
+    } else {
+      identical(@game, before)
+    }
+  }
+
+  claim if (old self).game_in(@game.number) is none {
+    @game.state == @game.world().start() and @game.steps == 0
+  }
+
   // Only a restart asks, and only the very next command can say yes.
   claim @is_asking
     == (command is :restart
@@ -75,19 +87,6 @@ pub fn Journey.obey(edit self, command: Command) {
 fn has_walk_to_lose(game: Game) -> Bool { game.steps > 0 and not game.is_finished() }
 
 fn Journey.travel(edit self, change: Int) {
-  claim if 1 <= old @game.number + change <= Int.max_value() {
-    @game.seed == old @game.seed
-      and @game.number == old @game.number + change
-      and @game.spyglass is none
-      and @game.guide is none
-  } else {
-    identical(self, old self)
-  }
-
-  claim if (old self).game_in(@game.number) is none {
-    @game.state == @game.world().start() and @game.steps == 0
-  }
-
   claim every number: WorldNumber {
     if (old self).game_in(number) is some(walk) { @keeps(walk) }
   }

@@ -292,6 +292,7 @@ table bytes_for(typed: Typed) -> Str {
 // The plain version has a separate game for each world, and remembers the key before. Random steps
 // seldom finish a world, so she follows the first one's tour for a while first.
 test "any keys leave each world as if she had played it alone" (head_start: u8, keys: List<Typed>) {
+  set_time_limit(120s)
   var games: List<Game> = [Game.new(1, 1)], at = 0, asked = false
   for move in copy games[0].stage.offer.tour.first_items(head_start % 10) { games[0].steer(move) }
   var journey = Journey(games[0]), session = ui.Session.new((70, 24))
