@@ -1,8 +1,9 @@
 # Notes
 
 ## Open questions
-- **Should holding `r` down count as a yes?** A terminal sends a held key as many presses, so here it
-  asks and then starts again. Ruling that out would take a pause, or another key for yes.
+- **Should one damaged file stop all of a voyage's saving?** Here it does, so that "Not saved" means
+  just that. She keeps whatever could be read, and saving works again in the first game after that
+  file is removed. Other seeds' voyages aren't affected, unless it's the file that names the last seed.
 
 ## Rules that always hold
 1. Retracing my path exactly brings me back with the swing that I started with.
@@ -15,8 +16,12 @@
 7. The map doesn't lie: tiles that touch on it, along a side or at a point, touch on the planet, the
    same way round.
 8. Whatever I do in other worlds, I come back to this one's walk exactly as I left it.
-9. No single key but quitting loses an unfinished walk.
+9. No single key loses an unfinished walk.
 10. Retracing my path restores my swing, even if I visit other worlds on the way.
+11. Quitting and coming back leaves every walk as it was, and I can still retrace all the way home.
+12. A record never gets worse, and always comes from a walk that finished that world and earned those
+    stars.
+13. Neither a crash nor a second game spoils my logbook.
 
 ## Other rules
 - The swing is a line, with no front or back, so a half turn changes nothing.
@@ -39,12 +44,29 @@
 - The planet and the legend beside the map are left out of a terminal under 72 by 12, or 72 by 13
   while the guide is shown.
 - Esc or retracing a step also puts the spyglass away. The guide's arrows are for her, wherever it looks.
-- Each world keeps its walk for as long as the program runs: her tile and swing, the way up of the map,
-  the open gates, the count of steps, the sand, the message and the way home. She arrives with the
-  spyglass put away and the guide hidden. A world that she hasn't visited starts at home.
+- Each world keeps its walk: her tile and swing, the way up of the map, the open gates, the count of
+  steps, the sand, the message, the way home and whether it's guided. She arrives with the spyglass put
+  away and the guide hidden, and comes back to the game with no question or page either. A world that
+  she hasn't visited starts at home.
 - `r` starts just this world again. It asks first if the world is unfinished and the count of steps is
   1 or more, even if she's back at home. The question comes before every other message, the spyglass's
   too, and nothing else changes.
 - Only an `r` as the very next key says yes. Any other key withdraws the question, and then does its
   usual job. A paste withdraws it too. Waiting or resizing the terminal doesn't.
-- Nothing is written to disk. The title bar has the seed and the world's number, for another day.
+- Showing the guide makes a walk guided even before its first step, but not after its finish.
+- If the title bar is too narrow, the world's name is cut short.
+- The page lists worlds 1 to 8, the present world, and any other with a step taken or a record. A world
+  with no step taken is "not begun". The choice stops at the ends.
+- Closing the page leaves the spyglass and the guide as they were. Enter puts them away, even if the
+  present world is chosen. On the page, other keys do nothing, but `q`, Ctrl-C and Ctrl-Z still work.
+- A seed is used once a game has shown it, even with no step taken. The seed last played, and the world
+  that she's in, are those of the game that saved last. A game saves as it starts, after a change and
+  as it ends.
+- Any change to a walk counts against a second game's, even just a new message or becoming guided.
+  Visiting a world or using the spyglass doesn't. A game sees another's walks and records only when
+  it's next started.
+- Every saved walk and record of the voyage is played again by the rules before it's shown or counted.
+  The present world's come first, and the rest are done between keys, or when she needs them. So
+  "Not saved" may come a moment after the start.
+- A save that fails is tried again, and "Not saved" goes once it works. Ctrl-C and signals print the
+  reason too, but keep their usual exit codes.
