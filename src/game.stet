@@ -30,6 +30,8 @@ pub type Game {
   pub readonly spyglass: Pose? = none,
   // A shortest way to finish from here, while the guide is on.
   pub readonly guide: List<Move>? = none,
+  // The guide has been shown before the finish.
+  pub readonly is_guided: Bool = false,
   // The moves that lead here from home, without those that have been retraced.
   pub readonly path: List<Move> = [],
 }
@@ -85,6 +87,7 @@ pub fn Game.toggle_spyglass(edit self) {
 }
 
 pub fn Game.toggle_guide(edit self) {
+  if not @is_finished() { @is_guided = true }
   @guide = if @guide is none { way_to_finish(@world(), @state) } else { none }
 }
 

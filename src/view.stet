@@ -78,12 +78,13 @@ pub fn show(edit journey: Journey) {
 
 fn title_bar(game: Game) {
   ui.row(gap: 2, padding: (1, 0), () => {
-    ui.label("World {game.number}: {game.stage.name}", style: Style {
-      color: palette.brass,
-      bold: true,
-    })
+    ui.label(
+      "World {game.number}: {game.stage.name}",
+      style: Style { color: palette.brass, bold: true },
+      width: :fill,
+    )
 
-    ui.spacer()
+    if game.is_guided { ui.label("Guided", style: Style { color: palette.passable }) }
     ui.label("Gates {game.state.opened}/{game.world().pegs.size}")
     ui.label("Steps {game.steps}")
     ui.label("Seed {game.seed}", style: Style { dim: true })

@@ -78,8 +78,21 @@ test "the spyglass sees her turned after going around a corner, until it's put a
   expect screen_after(" dddsa ") == screen_after("")
 }
 
-test "g shows the guide and hides it again" {
-  expect screen_after("g").contains("(8 steps to go)") and screen_after("gg") == screen_after("")
+test "g shows the guide and hides it again, and leaves just its mark in the title bar" {
+  expect screen_after("g").contains("(8 steps to go)")
+  expect screen_after("gg").replace("Guided", "      ") == screen_after("")
+}
+
+test "a walk is guided from when the guide is shown until the world is started again" {
+  expect says(screen_after("wggnp"), "World 1: The Die Guided Gates 0/1 Steps 1")
+  expect says(screen_after("wggawwddds"), "Guided Gates 1/1 Steps 8")
+  for keys in ["wggn", "wggrr", "ggr", "wggawwdddsr"] {
+    expect not says(screen_after(keys), "Guided")
+  }
+}
+
+test "the spyglass is free, and so is the guide after the finish" {
+  expect not says(screen_after(" dd wawwdddsg"), "Guided")
 }
 
 test "the screen can be drawn at any size, and has a side panel when there's room" {
@@ -167,7 +180,7 @@ test "Enter leads back to the next world's walk" {
 }
 
 test "she arrives with the spyglass put away and the guide hidden" {
-  expect screen_after("dddg dnp") == screen_after("ddd")
+  expect screen_after("dddg dnp") == screen_after("dddgg")
   expect screen_after("ndddpg dn") == screen_after("nddd")
 }
 
@@ -195,7 +208,7 @@ test "a later r asks anew" {
 test "the question comes before the spyglass's message, and doesn't wait for her to come back" {
   asked = screen_after("dddg r")
   expect says(asked, question) and says(asked, "Guide:") and not says(asked, "Spyglass")
-  expect screen_after("dddg rnp") == screen_after("ddd")
+  expect screen_after("dddg rnp") == screen_after("dddgg")
   expect says(screen_after("dddg rnpr"), question) and says(screen_after("dddg rnpr"), "Steps 3")
 }
 
