@@ -3,6 +3,7 @@ part journey_laws
 
 import ./game { Game, goes_on_from, is_same_walk }
 import ./planet { Move }
+import ./records { Record }
 import ./voyage { WorldNumber }
 
 // What one key asks for.
@@ -22,6 +23,7 @@ pub type Journey {
   pub readonly is_asking: Bool = false,
   // The games in the other worlds. They're frozen because the screen copies a Journey at every key.
   waiting: Map<WorldNumber, Frozen<Game>> = Map(),
+  pub readonly records: Map<WorldNumber, Record> = Map(),
 }
   claim every number, other in @waiting { other.number == number and other.seed == @game.seed }
   claim every _, other in @waiting { other.spyglass is none and other.guide is none }
@@ -29,7 +31,9 @@ pub type Journey {
 pub fn Journey.new(take game: Game) -> Journey {
   claim identical(result.game, old game) and not result.is_asking
 
-  Journey { game }
+  var journey = Journey { game }
+  journey.keep_record()
+  journey
 }
 
 pub fn Journey.obey(edit self, command: Command) {
@@ -81,6 +85,14 @@ pub fn Journey.obey(edit self, command: Command) {
     :restart if has_walk_to_lose(@game) and not was_asking => @is_asking = true
     :restart => @game.restart()
     :carry_on => {}
+  }
+
+  @keep_record()
+}
+
+fn Journey.keep_record(edit self) {
+  if records.better(@records.get(@game.number), Record.of(@game)) is some(record) {
+    @records[@game.number] = record
   }
 }
 

@@ -5,6 +5,7 @@ import ./game { Game }
 import ./journey { Command, Journey }
 import ./map { Scene }
 import ./planet { Move }
+import ./records { Record, Stars, max_stars }
 import ./globe
 import ./palette
 
@@ -117,16 +118,7 @@ fn message(journey: Journey) -> Text {
     return "Spyglass: the arrows look around, and the map shows things as you'd find them if you walked the same way. Space puts it away."
   }
 
-  if game.is_finished() {
-    shortest = game.stage.offer.tour.size
-    verdict = if game.steps == shortest {
-      "and there's no shorter way"
-    } else {
-      "and the shortest way takes {shortest}"
-    }
-
-    return "You hang the pendulum, and the clock begins to tick. That took {game.steps} steps, {verdict}. Press Enter for the next world."
-  }
+  if Record.of(game) is some(finish) { return praise(finish, journey.records[game.number]) }
 
   match game.event {
     :blocked(:wall) => "There's a wall in the way."
@@ -142,6 +134,21 @@ fn message(journey: Journey) -> Text {
     :arrived | :walked => game.stage.advice
   }
 }
+
+fn praise(finish: Record, record: Record) -> Text {
+  (steps, shortest) = (finish.game.steps, finish.game.stage.offer.tour.size)
+  verdict = if steps == shortest {
+    "and there's no shorter way"
+  } else {
+    "and the shortest way takes {shortest}"
+  }
+
+  "The clock begins to tick. That took {steps} steps, {verdict}. You earn {drawn(finish.stars())}. Record: {score(record)}. Press Enter to go on."
+}
+
+fn drawn(stars: Stars) -> Text { "★".repeat(stars) + "☆".repeat(max_stars - stars) }
+
+fn score(record: Record) -> Text { "{drawn(record.stars())} in {record.game.steps}" }
 
 fn handle_keys(edit journey: Journey) {
   // Every key counts, since even one with no job withdraws the question. Each is then passed on, so

@@ -23,7 +23,7 @@ const letters = ["w", "s", "a", "d"]
 test "the arrows and both sets of letters can finish a world" {
   keys = winning_keys(each(letters, ["k", "j", "h", "l"], ["\x1b[A", "\x1b[B", "\x1b[D", "\x1b[C"]))
   words = screen_after(keys).words().list().join(" ")
-  expect words.contains("the clock begins to tick. That took 8 steps")
+  expect words.contains("The clock begins to tick. That took 8 steps")
 }
 
 test "Enter goes on only from a finished world, and n and p at any time" {
@@ -186,6 +186,27 @@ test "she arrives with the spyglass put away and the guide hidden" {
 
 test "a world keeps its message even if she hasn't taken a step there" {
   expect says(screen_after("anp"), "Steps 0") and says(screen_after("anp"), "Gate 1 is shut")
+}
+
+test "the finish says what it earned and what the record is, which a restart keeps" {
+  expect says(screen_after("dddsaassds"), "You earn ★★☆. Record: ★★☆ in 10.")
+  expect says(screen_after("dddsaassdsrggwawwddds"), "That took 8 steps")
+  expect says(screen_after("dddsaassdsrggwawwddds"), "You earn ★☆☆. Record: ★★☆ in 10.")
+  expect says(screen_after("dddsaassdsrggwawwdddsrwawwddds"), "You earn ★★★. Record: ★★★ in 8.")
+  expect says(screen_after(" dd wawwdddsg"), "You earn ★★★. Record: ★★★ in 8.")
+}
+
+test "the message fits 80 by 24 even after a very long walk" {
+  var game = Game.new(1, 18), session = ui.Session.new((80, 24))
+  tour = copy game.stage.offer.tour
+  for _ in 0..50_000 {
+    game.steer(tour[0])
+    game.retrace()
+  }
+
+  for move in tour { game.steer(move) }
+  var journey = Journey(game)
+  expect says(render(edit session, edit journey), "in {100_000 + tour.size}. Press Enter to go on.")
 }
 
 const question = "Press r again to start this world afresh. Any other key carries on."
