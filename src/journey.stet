@@ -14,13 +14,17 @@ pub type Command =
   | toggle_guide
   | travel(Int)  // to the world that's so much later in the voyage, if there is one
   | restart
-  | carry_on  // any key that has no job
+  | toggle_page
+  | choose(Int)  // the world that's so much further down the page, if there is one
+  | carry_on     // any key that has no job
 
 pub type Journey {
   // The game in the world where she is.
   pub readonly game: Game,
   // Her last key asked for a restart that would drop a walk, so the next one has to confirm it.
   pub readonly is_asking: Bool = false,
+  // The world that's chosen on the logbook's page, while that's open.
+  pub readonly chosen: WorldNumber? = none,
   // The games in the other worlds. They're frozen because the screen copies a Journey at every key.
   waiting: Map<WorldNumber, Frozen<Game>> = Map(),
   pub readonly records: Map<WorldNumber, Record> = Map(),
@@ -35,6 +39,26 @@ pub fn Journey.new(take game: Game) -> Journey {
   journey.keep_record()
   journey
 }
+
+// The game in that world, if she has been there.
+pub fn Journey.game_in(self, number: WorldNumber) -> Game? {
+  if number == @game.number { @game } else { @waiting.get(number)?.value }
+}
+
+// The worlds on the logbook's page, in order.
+pub fn Journey.listed_worlds(self) -> List<WorldNumber> {
+  var numbers: List<WorldNumber> = [@game.number]
+  for number in 1..=voyage.charted_worlds { numbers.push(number) }
+  for number, other in @waiting {
+    if other.steps > 0 or @records.has(number) { numbers.push(number) }
+  }
+
+  numbers.sort()
+  numbers.dedup()
+  numbers
+}
+
+pub fn Journey.total_stars(self) -> Int { @records.values().sum(record => Int(record.stars())) }
 
 pub fn Journey.obey(edit self, command: Command) {
   spec before = old @game
@@ -84,6 +108,8 @@ pub fn Journey.obey(edit self, command: Command) {
     :travel(change) => @travel(change)
     :restart if has_walk_to_lose(@game) and not was_asking => @is_asking = true
     :restart => @game.restart()
+    :toggle_page => @chosen = if @chosen is none { @game.number } else { none }
+    :choose(change) => @choose(change)
     :carry_on => {}
   }
 
@@ -96,6 +122,12 @@ fn Journey.keep_record(edit self) {
   }
 }
 
+fn Journey.choose(edit self, change: Int) {
+  numbers = @listed_worlds()
+  at = numbers.find_where(number => number == @chosen) else return
+  @chosen = numbers.get(at.checked_add(change) else return) else return
+}
+
 fn has_walk_to_lose(game: Game) -> Bool { game.steps > 0 and not game.is_finished() }
 
 fn Journey.travel(edit self, change: Int) {
@@ -105,6 +137,7 @@ fn Journey.travel(edit self, change: Int) {
 
   sum = @game.number.checked_add(change) else return
   number = WorldNumber.of(sum) else return
+  @chosen = none
   @waiting[@game.number] = Frozen.of(@game.without_aids())
   @game = @waiting.swap_remove(number)?.into_owned() else Game.new(@game.seed, number)
 }

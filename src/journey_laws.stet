@@ -1,11 +1,6 @@
 // What holds of any journey, whatever keys have been pressed so far.
 part of journey
 
-// The game in that world, if she has been there.
-spec fn Journey.game_in(self, number: WorldNumber) -> Game? {
-  if number == @game.number { @game } else { @waiting.get(number)?.value }
-}
-
 spec fn Journey.keeps(self, walk: Game) -> Bool {
   @game_in(walk.number) is some(kept) and is_same_walk(kept, walk)
 }

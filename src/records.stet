@@ -1,7 +1,7 @@
 // The stars that a finish earns, and which of two finishes is the record.
 import ./game { Game }
 
-pub const max_stars = 3
+const max_stars = 3
 
 pub type Stars = Int where 1 <= it <= max_stars
 
@@ -16,6 +16,12 @@ pub fn Record.of(game: Game) -> Record? {
 pub fn Record.stars(self) -> Stars {
   if @game.is_guided { 1 } else if @game.steps == @game.stage.offer.tour.size { 3 } else { 2 }
 }
+
+// Such as ★★☆.
+pub fn Record.drawn_stars(self) -> Text { "★".repeat(@stars()) + "☆".repeat(max_stars - @stars()) }
+
+// Such as ★★☆ in 10.
+pub fn Record.score(self) -> Text { "{@drawn_stars()} in {@game.steps}" }
 
 pub fn Record.beats(self, other: Record) -> Bool {
   (@stars(), -@game.steps) > (other.stars(), -other.game.steps)

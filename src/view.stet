@@ -5,8 +5,10 @@ import ./game { Game }
 import ./journey { Command, Journey }
 import ./map { Scene }
 import ./planet { Move }
-import ./records { Record, Stars, max_stars }
+import ./records { Record }
+import ./voyage { WorldNumber }
 import ./globe
+import ./page
 import ./palette
 
 // How long the pendulum takes to swing from one side to the other.
@@ -43,8 +45,41 @@ table keys_for(move: Move) -> [Key; 3] {
   :right => [:right, :char('d'), :char('l')]
 }
 
+const map_keys: [(Str, Str); 8] = [
+  ("←↑↓→", "walk"),
+  ("u", "retrace"),
+  ("space", "look"),
+  ("g", "guide"),
+  ("r", "restart"),
+  ("n/p", "world"),
+  ("b", "logbook"),
+  ("q", "quit"),
+]
+
+const page_keys: [(Str, Str); 4] = [
+  ("↑↓", "choose"),
+  ("Enter", "go there"),
+  ("b/Esc", "close"),
+  ("q", "quit"),
+]
+
 // This runs again after every key or timer, so the game changes only in a key's handler.
 pub fn show(edit journey: Journey) {
+  ui.column(height: :fill, style: Style { color: palette.stone, background: palette.sky }, () => {
+    title_bar(journey.game)
+    if journey.chosen is some(chosen) {
+      page.show(journey, chosen)
+      key_line(page_keys)
+    } else {
+      show_world(journey)
+      key_line(map_keys)
+    }
+  })
+
+  handle_keys(edit journey)
+}
+
+fn show_world(journey: Journey) {
   game = journey.game
   _ = ui.every("beat", beat)
   bob_is_left = ui.elapsed().ms() / beat.ms() % 2 == 0
@@ -56,25 +91,26 @@ pub fn show(edit journey: Journey) {
     bob_is_left,
   }
 
-  ui.column(height: :fill, style: Style { color: palette.stone, background: palette.sky }, () => {
-    title_bar(game)
-    ui.with_size((columns, rows) => ui.row(height: :fill, gap: 1, () => {
-      ui.canvas((edit frame) => map.draw(edit frame, scene))
-      if columns >= min_columns_for_panel and rows >= legend.size { side_panel(game) }
-    }))
+  ui.with_size((columns, rows) => ui.row(height: :fill, gap: 1, () => {
+    ui.canvas((edit frame) => map.draw(edit frame, scene))
+    if columns >= min_columns_for_panel and rows >= legend.size { side_panel(game) }
+  }))
 
-    if game.guide is some(moves) and not moves.is_empty() { guide_line(moves) }
-    ui.column(height: :fixed(2), padding: (1, 0), () => ui.text(message(journey), style: Style {
-      bold: true,
-    }))
+  if game.guide is some(moves) and not moves.is_empty() { guide_line(moves) }
+  ui.column(height: :fixed(2), padding: (1, 0), () => ui.text(message(journey), style: Style {
+    bold: true,
+  }))
+}
 
-    ui.label(
-      " ←↑↓→ walk  u retrace  space look  g guide  r restart  n/p world  q quit",
-      style: Style { dim: true },
-    )
-  })
+// There's room for just one space between the keys, so they're told from their jobs by style.
+fn key_line(keys: [(Str, Str)]) {
+  var runs = List<Run>()
+  for (key, job) in keys {
+    runs.push(Run { text: " {key}", style: Style { bold: true } })
+    runs.push(Run { text: " {job}", style: Style { dim: true } })
+  }
 
-  handle_keys(edit journey)
+  ui.styled_text(runs, wraps: false)
 }
 
 fn title_bar(game: Game) {
@@ -143,27 +179,26 @@ fn praise(finish: Record, record: Record) -> Text {
     "and the shortest way takes {shortest}"
   }
 
-  "The clock begins to tick. That took {steps} steps, {verdict}. You earn {drawn(finish.stars())}. Record: {score(record)}. Press Enter to go on."
+  "The clock begins to tick. That took {steps} steps, {verdict}. You earn {finish.drawn_stars()}. Record: {record.score()}. Press Enter to go on."
 }
-
-fn drawn(stars: Stars) -> Text { "★".repeat(stars) + "☆".repeat(max_stars - stars) }
-
-fn score(record: Record) -> Text { "{drawn(record.stars())} in {record.game.steps}" }
 
 fn handle_keys(edit journey: Journey) {
   // Every key counts, since even one with no job withdraws the question. Each is then passed on, so
   // that Ctrl-C and Ctrl-Z still work.
   ui.intercept_keys(event => {
-    journey.obey(
-      if event is :key(key, mods) { command_for(journey.game, key, mods) } else { :carry_on }
-    )
+    journey.obey(if event is :key(key, mods) { command_for(journey, key, mods) } else { :carry_on })
     false
   })
 
   if ui.is_pressed(:char('q')) { ui.quit() }
 }
 
-fn command_for(game: Game, key: Key, mods: Mods) -> Command {
+fn command_for(journey: Journey, key: Key, mods: Mods) -> Command {
+  game = journey.game
+  if journey.chosen is some(chosen) {
+    return if mods is :plain { command_on_page(game.number, chosen, key) } else { :carry_on }
+  }
+
   // Some terminals send Backspace as Ctrl-H.
   if key == :char('h') and mods is :ctrl { return :retrace }
   if mods is not :plain { return :carry_on }
@@ -178,6 +213,18 @@ fn command_for(game: Game, key: Key, mods: Mods) -> Command {
     :char('n') => :travel(1)
     :char('p') => :travel(-1)
     :char('r') => :restart
+    :char('b') => :toggle_page
+    else => :carry_on
+  }
+}
+
+fn command_on_page(present: WorldNumber, chosen: WorldNumber, key: Key) -> Command {
+  if keys_for(:up).has(key) { return :choose(-1) }
+  if keys_for(:down).has(key) { return :choose(1) }
+
+  match key {
+    :enter => :travel(chosen - present)
+    :char('b') | :escape => :toggle_page
     else => :carry_on
   }
 }

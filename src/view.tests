@@ -6,9 +6,9 @@ fn render(edit session: ui.Session, edit journey: Journey) -> Text {
 }
 
 // Returns the text on the screen after these keys are typed in the first world.
-fn screen_after(keys: Str) -> Text {
-  // At this width there's no legend, whose marks could be taken for the map's.
-  var journey = Journey(Game.new(1, 1)), session = ui.Session.new((70, 24))
+fn screen_after(keys: Str, columns: Size = 70) -> Text {
+  // At 70 columns there's no legend, whose marks could be taken for the map's.
+  var journey = Journey(Game.new(1, 1)), session = ui.Session.new((columns, 24))
   session.send_keys(keys)
   render(edit session, edit journey)
 }
@@ -267,6 +267,7 @@ test "any other key withdraws the question, and then does its usual job" {
     "g",
     "n",
     "p",
+    "b",
     "\r",
     "\x1b",
     "x",
@@ -292,6 +293,119 @@ test "q quits at once while the question shows" {
   session.send_keys("drq")
   _ = render(edit session, edit journey)
   expect session.has_quit()
+}
+
+// The rows of the page, with single spaces between their words.
+fn rows(screen: Str) -> List<Text> {
+  screen.lines()[5..23]
+    .filter(line => not line.is_blank())
+    .map(line => line.words().list().join(" "))
+}
+
+fn chosen_row(screen: Str) -> Text {
+  [row] = rows(screen).filter(each => each.starts_with(">")) else panic("one row is chosen")
+  row
+}
+
+test "the line of keys has b, and fits 80 columns" {
+  expect says(screen_after("", columns: 80), "n/p world b logbook q quit")
+}
+
+test "the page has each world's walk and record, the total of stars and its own keys" {
+  screen = screen_after("wawwddds\rdddb", columns: 80)
+  expect rows(screen) == [
+    "1 The Die finished ★★★ in 8 (shortest 8)",
+    "> 2 The Knot Garden 0 of 1 gates, 3 steps",
+    "3 The Domino not begun",
+    "4 The Needle's Eye not begun",
+    "5 The Elbow not begun",
+    "6 The Tripod not begun",
+    "7 The Stairs not begun",
+    "8 The Great Wheel not begun",
+  ]
+  expect says(screen, "3 stars in all") and says(screen, "Enter go there b/Esc close q quit")
+  expect not screen.contains("@") and not says(screen, "retrace")
+  expect chosen_row(screen_after("dddsaassdsrb", columns: 80))
+    == "> 1 The Die not begun ★★☆ in 10 (shortest 8)"
+}
+
+test "Enter goes to the chosen world as n would, and b or Esc just closes the page" {
+  expect screen_after("wawwddds\rdddbrrs\r") == screen_after("nn")
+  expect screen_after("dddg b\r") == screen_after("dddgg")
+  expect screen_after("dddg bs{each("b", "\x1b")}") == screen_after("dddg ")
+}
+
+test "the keys that walk up and down move the choice, and stop at the ends" {
+  (up, down) = each(("w", "s"), ("k", "j"), ("\x1b[A", "\x1b[B"))
+  expect chosen_row(screen_after("b{up}{up}{down}")).starts_with("> 2 ")
+  expect chosen_row(screen_after("b{down.repeat(12)}{up}")).starts_with("> 7 ")
+}
+
+test "other keys do nothing on the page" {
+  key = each(
+    "a",
+    "d",
+    "u",
+    "\x7f",
+    "\x08",
+    " ",
+    "g",
+    "n",
+    "p",
+    "rr",
+    "\x1b[F",
+    "\x1bs",
+    "\x1b[1;5B",
+  )
+  expect screen_after("ndddb{key}") == screen_after("ndddb")
+  expect screen_after("ndddb{key}b") == screen_after("nddd")
+}
+
+test "q quits from the page" {
+  var journey = Journey(Game.new(1, 1)), session = ui.Session.new((70, 24))
+  session.send_keys("bq")
+  _ = render(edit session, edit journey)
+  expect session.has_quit()
+}
+
+test "a later world is listed if she's in it, or it has a step or a record" {
+  var journey = Journey(Game.new(1, 12)), session = ui.Session.new((80, 24))
+  journey.obey(:toggle_guide)
+  for move in copy journey.game.stage.offer.tour { journey.obey(:steer(move)) }
+  for command in [Command.restart, :travel(-1), :toggle_guide, :travel(-1)] {
+    journey.obey(command)
+  }
+
+  journey.obey(:steer(journey.game.stage.offer.tour[0]))
+  journey.obey(:travel(Int.max_value() - 10))
+  session.send_keys("b")
+  screen = render(edit session, edit journey)
+  [walked, started_again, present] = rows(screen)[8..] else panic("it lists {rows(screen)}")
+  expect walked == "10 Uncharted 0 of 3 gates, 1 step" and says(screen, "1 star in all")
+  expect started_again.starts_with("12 Uncharted not begun ★☆☆ in ")
+  expect present == "> {Int.max_value()} Uncharted not begun"
+}
+
+test "the page scrolls to keep the choice in sight" {
+  var journey = Journey(Game.new(1, 30)), session = ui.Session.new((80, 24))
+  for _ in 1..30 {
+    journey.obey(:steer(journey.game.stage.offer.tour[0]))
+    journey.obey(:travel(-1))
+  }
+
+  session.send_keys("b")
+  for number in 1..=32 {
+    screen = render(edit session, edit journey)
+    expect rows(screen).size == 18 and chosen_row(screen).starts_with("> {min(number, 30)} ")
+    session.send_keys("s")
+  }
+}
+
+test "the page can be drawn at any size, and shows the choice when there's room for a row" {
+  size = (each(0, 1, 80), each(0, 1, 6, 7))
+  var journey = Journey(Game.new(1, 8)), session = ui.Session.new(size)
+  session.send_keys("b")
+  expect says(render(edit session, edit journey), "> 8 The Great Wheel") == (size == (80, 7))
 }
 
 type Typed =

@@ -63,7 +63,14 @@ const charts: List<Chart> = [
   },
 ]
 
+pub const charted_worlds = charts.size
+
 const max_blocks = 10
+
+// This is quick, since it doesn't make the world.
+pub fn name(number: WorldNumber) -> Text {
+  if charts.get(number - 1) is some(chart) { chart.name } else { "Uncharted" }
+}
 
 // The same seed and number always give the same world.
 pub fn stage(seed: u32, number: WorldNumber) -> Stage {
@@ -72,14 +79,14 @@ pub fn stage(seed: u32, number: WorldNumber) -> Stage {
     planet = shapes.from_layers(chart.layers.map(layer => layer[..])).enlarged()
     offer = puzzles.make(planet, chart.plan, edit rng)
       else panic("the plan for {chart.name} doesn't suit its planet")
-    return Stage { name: chart.name, advice: chart.advice, offer }
+    return Stage { name: name(number), advice: chart.advice, offer }
   }
 
   blocks = min(5 + (number - charts.size) / 2, max_blocks)
   planet = shapes.random_shape(blocks, edit rng).enlarged()
   plan = Plan { gardens: 1 + blocks / 3, wall_chance: 0.35, passages: 3 }
   Stage {
-    name: "Uncharted",
+    name: name(number),
     advice: "Nobody has mapped this world, but its clock needs a pendulum too.",
     offer: puzzles.make(planet, plan, edit rng)
       else panic("the plan for world {number} doesn't suit its planet, with seed {seed}"),
