@@ -17,6 +17,17 @@ pub type Event =
   | missed_pegs
   | opened_gate(Size)
 
+pub type Step = walk(Move) | retrace
+
+// All that it takes to play a walk again.
+pub data Diary {
+  steps: List<Step> = [],
+  // A move that was refused since the last step, which the message is about.
+  refused: Move? = none,
+  // The guide has been shown before the finish.
+  is_guided: Bool = false,
+}
+
 pub type Game {
   pub readonly seed: u32,
   pub readonly number: WorldNumber,
@@ -30,10 +41,9 @@ pub type Game {
   pub readonly spyglass: Pose? = none,
   // A shortest way to finish from here, while the guide is on.
   pub readonly guide: List<Move>? = none,
-  // The guide has been shown before the finish.
-  pub readonly is_guided: Bool = false,
   // The moves that lead here from home, without those that have been retraced.
   pub readonly path: List<Move> = [],
+  pub readonly diary: Diary = Diary {},
 }
   // Whatever key is pressed, she stays put, takes one step by the rules that the tour was checked
   // against, or starts again from home.
@@ -55,6 +65,21 @@ pub fn Game.new(seed: u32, number: WorldNumber) -> Game {
 
   stage = voyage.stage(seed, number)
   Game { seed, number, state: stage.offer.world.start(), stage: Frozen.of(stage) }
+}
+
+// Plays a diary from home, in this game's world. Returns none if the rules don't allow it.
+pub fn Game.replayed(self, diary: Diary) -> Game? {
+  var game = Game { seed: @seed, number: @number, stage: @stage, state: @world().start() }
+  for step in diary.steps {
+    match step {
+      :walk(move) => game.walk(move)
+      :retrace => game.retrace()
+    }
+  }
+
+  if diary.refused is some(move) { game.walk(move) }
+  game.diary.is_guided = diary.is_guided
+  if game.diary == diary { game } else { none }
 }
 
 pub fn Game.world(self) -> read World { @stage.offer.world }
@@ -87,7 +112,7 @@ pub fn Game.toggle_spyglass(edit self) {
 }
 
 pub fn Game.toggle_guide(edit self) {
-  if not @is_finished() { @is_guided = true }
+  if not @is_finished() { @diary.is_guided = true }
   @guide = if @guide is none { way_to_finish(@world(), @state) } else { none }
 }
 
@@ -131,6 +156,7 @@ fn Game.try_step(edit self, move: Move, is_retracing: Bool) {
   if @is_finished() { return }
   if @world().obstacle(@state, move) is some(obstacle) {
     @event = :blocked(obstacle)
+    @diary.refused = move
     return
   }
 
@@ -148,6 +174,8 @@ fn Game.try_step(edit self, move: Move, is_retracing: Bool) {
   @sand[@state.pose.tile] = @state.pose.swing()
   @state = next
   @steps += 1
+  @diary.steps.push(if is_retracing { :retrace } else { :walk(move) })
+  @diary.refused = none
   @spyglass = none
   if @guide is not none { @guide = way_to_finish(@stage.offer.world, next) }
 }

@@ -95,3 +95,34 @@ test "a game agrees with the plain version of the rules" (
     expect game.is_finished() == model.has_won(world, she)
   }
 }
+
+test "a diary plays back to the same game" (
+  seed: u32,
+  head_start: u8,
+  is_guided: Bool,
+  actions: List<Action>,
+) {
+  start = Game.new(seed, 1 + seed % 5)
+  var game = copy start
+  for move in start.stage.offer.tour.first_items(head_start) { game.steer(move) }
+  for action in actions {
+    if action is :walk(move) { game.steer(move) } else { game.retrace() }
+  }
+
+  if is_guided { game.toggle_guide() }
+  expect start.replayed(game.diary) == game.without_aids()
+}
+
+test "a diary that the rules don't allow isn't played" {
+  start = Game.new(1, 1)
+  tour = start.stage.offer.tour.map(move => Step.walk(move))
+  diary = each(
+    Diary { steps: [:walk(:left)] },  // through the shut gate
+    Diary { steps: [:walk(:left)], refused: :right },
+    Diary { steps: [:retrace] },
+    Diary { steps: tour + [:retrace] },
+    Diary { steps: tour, refused: :left },
+    Diary { refused: :right },
+  )
+  expect start.replayed(diary) is none
+}

@@ -11,7 +11,7 @@ pub spec fn is_same_walk(one: Game, other: Game) -> Bool {
     and one.event == other.event
     and identical(one.sand, other.sand)
     and one.path == other.path
-    and one.is_guided == other.is_guided
+    and one.diary == other.diary
 }
 
 // It's the same walk, or that walk and one more step, which may be a step back.

@@ -14,7 +14,7 @@ pub fn Record.of(game: Game) -> Record? {
 }
 
 pub fn Record.stars(self) -> Stars {
-  if @game.is_guided { 1 } else if @game.steps == @game.stage.offer.tour.size { 3 } else { 2 }
+  if @game.diary.is_guided { 1 } else if @game.steps == @game.stage.offer.tour.size { 3 } else { 2 }
 }
 
 // Such as ★★☆.

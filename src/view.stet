@@ -121,7 +121,7 @@ fn title_bar(game: Game) {
       width: :fill,
     )
 
-    if game.is_guided { ui.label("Guided", style: Style { color: palette.passable }) }
+    if game.diary.is_guided { ui.label("Guided", style: Style { color: palette.passable }) }
     ui.label("Gates {game.state.opened}/{game.world().pegs.size}")
     ui.label("Steps {game.steps}")
     ui.label("Seed {game.seed}", style: Style { dim: true })
