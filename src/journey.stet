@@ -1,6 +1,7 @@
 // The game in each world that she has visited. This module knows nothing about the screen.
 part journey_laws
 
+import ./entry { Entry, Saved }
 import ./game { Game, goes_on_from, is_same_walk }
 import ./planet { Move }
 import ./records { Record }
@@ -28,6 +29,13 @@ pub type Journey {
   // The games in the other worlds. They're frozen because the screen copies a Journey at every key.
   waiting: Map<WorldNumber, Frozen<Game>> = Map(),
   pub readonly records: Map<WorldNumber, Record> = Map(),
+  // The logbook's entries that haven't been played back yet. That means making each one's world,
+  // which is too slow to do for all of them at the start.
+  unread: Map<WorldNumber, Frozen<Saved>> = Map(),
+  // A world whose entry turned out to be impossible, and was left out.
+  pub readonly impossible: WorldNumber? = none,
+  // The worlds whose walks have changed since `take_changes`.
+  changed: Set<WorldNumber> = Set(),
 }
   claim every number, other in @waiting { other.number == number and other.seed == @game.seed }
   claim every _, other in @waiting { other.spyglass is none and other.guide is none }
@@ -38,6 +46,48 @@ pub fn Journey.new(take game: Game) -> Journey {
   var journey = Journey { game }
   journey.keep_record()
   journey
+}
+
+// Carries on a voyage from the logbook's entries, in this world.
+pub fn Journey.resume(
+  seed: u32,
+  number: WorldNumber,
+  take entries: Map<WorldNumber, Frozen<Saved>>,
+) -> Journey {
+  present = entries.swap_remove(number)
+  var journey = Journey { game: Game.new(seed, number), unread: entries }
+  if present is some(saved) { journey.play_back(number, saved.value) }
+  journey
+}
+
+pub fn Journey.has_unread(self) -> Bool { not @unread.is_empty() }
+
+// Plays back one more of the logbook's entries.
+pub fn Journey.read_next(edit self) {
+  if @unread.keys().first() is some(number) { @read(number) }
+}
+
+fn Journey.read(edit self, number: WorldNumber) {
+  if @unread.swap_remove(number) is some(saved) { @play_back(number, saved.value) }
+}
+
+fn Journey.play_back(edit self, number: WorldNumber, saved: Saved) {
+  Entry { game, record } = saved.played(Game.new(@game.seed, number)) else {
+    @impossible = number
+    return
+  }
+
+  if number == @game.number { @game = game } else { @waiting[number] = Frozen.of(game) }
+  if record is some(best) { @records[number] = best }
+}
+
+// The entries that have to be saved. The others are left out, as another game may have changed
+// them.
+pub fn Journey.take_changes(edit self) -> List<Entry> {
+  replace(edit @changed, Set()).keys().map(number => Entry {
+    game: @game_in(number) else panic("she has been in any world that has changed"),
+    record: @records.get(number),
+  })
 }
 
 // The game in that world, if she has been there.
@@ -100,6 +150,7 @@ pub fn Journey.obey(edit self, command: Command) {
   claim @game.seed == before.seed and (command is :travel(_) or @game.number == before.number)
 
   was_asking = replace(edit @is_asking, false)
+  (number, diary) = (@game.number, copy @game.diary)
   match command {
     :steer(move) => @game.steer(move)
     :retrace => @game.retrace()
@@ -108,18 +159,26 @@ pub fn Journey.obey(edit self, command: Command) {
     :travel(change) => @travel(change)
     :restart if has_walk_to_lose(@game) and not was_asking => @is_asking = true
     :restart => @game.restart()
-    :toggle_page => @chosen = if @chosen is none { @game.number } else { none }
+    :toggle_page => @toggle_page()
     :choose(change) => @choose(change)
     :carry_on => {}
   }
 
-  @keep_record()
+  if @game.number == number and @game.diary != diary {
+    @changed.add(number)
+    @keep_record()
+  }
 }
 
 fn Journey.keep_record(edit self) {
   if records.better(@records.get(@game.number), Record.of(@game)) is some(record) {
     @records[@game.number] = record
   }
+}
+
+fn Journey.toggle_page(edit self) {
+  while @has_unread() { @read_next() }
+  @chosen = if @chosen is none { @game.number } else { none }
 }
 
 fn Journey.choose(edit self, change: Int) {
@@ -138,6 +197,7 @@ fn Journey.travel(edit self, change: Int) {
   sum = @game.number.checked_add(change) else return
   number = WorldNumber.of(sum) else return
   @chosen = none
+  @read(number)
   @waiting[@game.number] = Frozen.of(@game.without_aids())
   @game = @waiting.swap_remove(number)?.into_owned() else Game.new(@game.seed, number)
 }

@@ -1,4 +1,5 @@
 // Small worlds that several modules' tests share.
+import ./game { Diary, Step }
 import ./planet { Move, Planet, Pose, Tile }
 import ./space { Point, origin }
 import ./voyage { WorldNumber }
@@ -17,6 +18,10 @@ pub fn moves(letters: Str) -> List<Move> {
     'R' => Move.right
     else => panic("that isn't a move")
   })
+}
+
+pub fn diary_of(letters: Str) -> Diary {
+  Diary { steps: moves(letters).map(move => Step.walk(move)) }
 }
 
 pub fn walk(planet: Planet, start: Pose, letters: Str) -> Pose {

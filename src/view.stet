@@ -14,6 +14,9 @@ import ./palette
 // How long the pendulum takes to swing from one side to the other.
 const beat = 600ms
 
+// The logbook's entries are played back one at a time, so that a key never waits for more than one.
+const read_interval = 1ms
+
 // The guide shows only the next few steps, so as not to give the whole world away.
 const guide_steps = 6
 
@@ -77,6 +80,7 @@ pub fn show(edit journey: Journey) {
   })
 
   handle_keys(edit journey)
+  if journey.has_unread() and ui.every("read", read_interval) { journey.read_next() }
 }
 
 fn show_world(journey: Journey) {
