@@ -105,7 +105,7 @@ pub fn save_entry(entry: Entry) {
   file = world_file(seed, number)
   io.update(file, wait: wait_for_turn, contents => {
     earlier = contents else return sealed(entry.saved())
-    sealed(entry.saved_over(unsealed<Saved>(file, earlier)) else fail impossible(file))
+    sealed(entry.saved_over(unsealed<Saved>(file, earlier)) else fail impossible(seed, number))
   })
 }
 
@@ -138,7 +138,8 @@ fn unsealed<T: Bytes<Anywhere>>(file: Path, contents: [u8]) -> T {
   fail Trouble { message: "{file.display()}: it's damaged" }
 }
 
-fn impossible(file: Path) -> Trouble {
+pub fn impossible(seed: u32, number: WorldNumber) -> Trouble {
+  file = world_file(seed, number) catch e { return Trouble { message: "{e}" } }
   Trouble { message: "{file.display()}: it has a walk or a record that's impossible in its world" }
 }
 

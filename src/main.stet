@@ -1,40 +1,52 @@
-// pendulum [--seed N] [--world N]
+// pendulum [--seed N | --new] [--world N]
 //
 // Plays Carry the Pendulum on the terminal until the player quits.
 import cli
 import io
 import screen_io { ScreenIo }
+import tasks
 import terminal
 import extra/term_ui as ui
-import ./game { Game }
+import ./autosave { Outbox, Unsaved }
 import ./journey { Journey }
+import ./logbook { Voyage }
 import ./voyage { WorldNumber }
 import ./keyboard
 import ./view
 
 // Carry a pendulum around the corners of small blocky planets.
 data Options {
-  seed: u32?,              // play the same worlds as another game with this seed
-  world: WorldNumber = 1,  // start at this world
-}
+  seed: u32?,           // carry on or begin the voyage with this seed, in place of the last one
+  new: Bool,            // begin a voyage with an unused seed, and keep the others
+  world: WorldNumber?,  // start at this world
+} where not new or seed is none, "--new picks its own seed, so it can't be used with --seed"
 
 Options is cli.Cli {}
 
-// A seed that the game picks is short enough to note down.
-const random_seeds = 100_000
+fn Options.voyage(self) -> Voyage {
+  if @seed is some(seed) { :with_seed(seed) } else if @new { :unused } else { :last }
+}
 
 // How long the program has to finish after a signal such as SIGTERM.
 const time_to_stop = 5s
+
+fn run_view(edit journey: Journey) -> ui.Ending {
+  options = ui.Options { uses_mouse: false, redraw_on: autosave.attempted }
+  ui.run(edit journey, options, (edit draft, edit provider) => with ui.View = edit provider {
+    autosave.post(edit draft)
+    view.show(edit draft, is_saved: Outbox.trouble() is none)
+  })
+}
 
 // Takes over the terminal, runs the view until it ends, and then puts the terminal back.
 fn run_on_screen(edit journey: Journey) -> ui.Ending {
   (ending, received) = terminal.full_screen(time_to_stop, screen => with ScreenIo = screen.io() {
     with ScreenIo = keyboard.EveryKey {} {
-      ui.run(
-        edit journey,
-        ui.Options { uses_mouse: false },
-        (edit draft, edit provider) => with ui.View = edit provider { view.show(edit draft) },
-      )
+      ended = tasks.cancel_when(() => run_view(edit journey), autosave.keep_saving)
+
+      // This is done while signals are still caught, so that one can't cut it short.
+      autosave.finish(edit journey)
+      ended
     }
   })
 
@@ -43,16 +55,21 @@ fn run_on_screen(edit journey: Journey) -> ui.Ending {
   ending
 }
 
-fn main() -> u8 {
+pub fn main() -> u8 {
   options = cli.read<Options>("pendulum") catch e { return cli.report(e) }
-  seed = options.seed else u32(Random.below(random_seeds))
-  var journey = Journey(Game.new(seed, options.world))
-  ending = run_on_screen(edit journey) catch e {
-    return io.report(1, "pendulum: can't use the terminal: {e}")
-  }
+  (resumed, damage) = logbook.resume(options.voyage(), options.world)
+  var journey = resumed
+  with Outbox = Unsaved(journey, damage) {
+    ending = run_on_screen(edit journey) catch e {
+      return io.report(1, "pendulum: can't use the terminal: {e}")
+    }
 
-  match ending {
-    :quit => 0
-    :interrupted => 130  // as a shell reports Ctrl-C
+    trouble = Outbox.trouble()
+    if trouble is some(reason) { Log.line("pendulum: not saved: {reason}") }
+
+    match ending {
+      :quit => if trouble is none { 0 } else { 1 }
+      :interrupted => 130  // as a shell reports Ctrl-C
+    }
   }
 }

@@ -1,9 +1,11 @@
 // These tests run the real main on a fake terminal. Time is simulated, so waiting takes no time.
 import sockets { FakeSignals }
-import system { FakeEnv, FakeLog, FakeStdin, FakeStdout }
+import system { FakeDisk, FakeEnv, FakeLog, FakeStdin, FakeStdout }
 import unix { FakeTerminal }
+import ./game { Game }
 
-with Env = FakeEnv.new(),
+with Env = FakeEnv { vars: Map.of_pairs([("HOME", "home")]) },
+  Fs, Disk, FileInfo, FileControl = FakeDisk.new(),
   Log = FakeLog.new(),
   Signals = FakeSignals.new(),
   Stdin = FakeStdin { input: [], stays_open: true },
@@ -55,7 +57,7 @@ fn journey_after(keys: [Str]) -> Journey {
   var journey = Journey(Game.new(1, 1))
   for at, key in keys { Stdin.after(1s * (at + 1), key) }
   Stdin.after(1s * (keys.size + 1), "q")
-  expect run_on_screen(edit journey) == :quit
+  with Outbox = Unsaved(journey, none) { expect run_on_screen(edit journey) == :quit }
   journey
 }
 

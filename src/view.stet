@@ -67,9 +67,9 @@ const page_keys: [(Str, Str); 4] = [
 ]
 
 // This runs again after every key or timer, so the game changes only in a key's handler.
-pub fn show(edit journey: Journey) {
+pub fn show(edit journey: Journey, is_saved: Bool = true) {
   ui.column(height: :fill, style: Style { color: palette.stone, background: palette.sky }, () => {
-    title_bar(journey.game)
+    title_bar(journey.game, is_saved)
     if journey.chosen is some(chosen) {
       page.show(journey, chosen)
       key_line(page_keys)
@@ -117,13 +117,17 @@ fn key_line(keys: [(Str, Str)]) {
   ui.styled_text(runs, wraps: false)
 }
 
-fn title_bar(game: Game) {
+fn title_bar(game: Game, is_saved: Bool) {
   ui.row(gap: 2, padding: (1, 0), () => {
     ui.label(
       "World {game.number}: {game.stage.name}",
       style: Style { color: palette.brass, bold: true },
       width: :fill,
     )
+
+    if not is_saved {
+      ui.label("Not saved", style: Style { color: palette.impassable, bold: true })
+    }
 
     if game.diary.is_guided { ui.label("Guided", style: Style { color: palette.passable }) }
     ui.label("Gates {game.state.opened}/{game.world().pegs.size}")

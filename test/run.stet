@@ -38,6 +38,8 @@ fn main() {
     output: :terminal,
     rows: 24,
     columns: 80,
+    // The script starts in an empty folder, so this is nobody's logbook.
+    settings: [exec.EnvVar { name: "XDG_STATE_HOME", value: "state" }],
     input_permit: exec.any_input(),
   }
 
