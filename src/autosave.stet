@@ -8,6 +8,9 @@ import ./voyage { WorldNumber }
 // A kill may lose two seconds, which have to cover this and the save itself.
 const save_interval = 250ms
 
+// Most of a save is waiting for the disk, which can do several together.
+const files_at_once = 16
+
 // Wakes after each attempt to save.
 pub const attempted = tasks.Notify.new()
 
@@ -83,16 +86,14 @@ pub fn finish(edit journey: Journey) {
 
 fn save() {
   (place, entries) = Outbox.contents() else return
-  var failure: Trouble? = none
-  for entry in entries {
-    logbook.save_entry(entry) catch e {
-      failure = Trouble { message: "{e}" }
-      continue
-    }
-
-    Outbox.mark_saved(entry)
-  }
-
+  failures = tasks.map(entries, max_tasks: files_at_once, save_entry)
+  var failure = failures.filter_map(each => each).first()
   logbook.save_place(place) catch e { failure = Trouble { message: "{e}" } }
   Outbox.end_attempt(place, failure)
+}
+
+fn save_entry(entry: Entry) -> Trouble? {
+  logbook.save_entry(entry) catch e { return Trouble { message: "{e}" } }
+  Outbox.mark_saved(entry)
+  none
 }
