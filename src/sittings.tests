@@ -1,6 +1,7 @@
 // Whole sittings: the real main is started again and again on one simulated machine.
+import sim
 import extra/tui
-import server/scenarios { HostProcess, start_command, wait }
+import server/scenarios { HostProcess, power_loss, set_disk_fault, start_command, wait, write_file }
 import ./main as program
 
 fn on_a_new_machine(story: fn()) {
@@ -124,5 +125,144 @@ test "she comes back with no spyglass, guide, question or page" with scenarios {
     expect shows(press(game, "r"), ["Steps 3 ", "Press r again"])
     expect shows(press(game, "bbr"), ["Steps 3 ", "Press r again"])
     expect quit(game) == 0
+  })
+}
+
+test "two games keep each other's records, and the walks that only the other has changed"
+    with scenarios {
+  on_a_new_machine(() => {
+    (first, second) = (start("--seed 1"), start("--seed 1"))
+    _ = press(first, "wawwddds\rddd")
+    expect quit(first) == 0
+    _ = press(second, "n d pdddsaassds")  // A look at world 2 doesn't change it.
+    expect quit(second) == 0
+
+    game = start("")
+    expect shows(press(game, ""), ["World 1:", "That took 10 steps", "Record: ★★★ in 8."])
+    expect shows(press(game, "n"), ["World 2:", "Steps 3 "])
+    expect quit(game) == 0
+  })
+}
+
+test "a game doesn't save a walk again after another game has changed it" with scenarios {
+  on_a_new_machine(() => {
+    first = start("--seed 1")
+    _ = press(first, "d")
+    wait(1s)
+    play("--seed 1", "dd")
+    _ = press(first, "ndp")
+    expect quit(first) == 0
+
+    game = start("")
+    expect shows(press(game, ""), ["World 1:", "Steps 3 "]) and quit(game) == 0
+  })
+}
+
+test "two games that save at the same moment lose nothing, in any order" with scenarios {
+  on_a_new_machine(() => {
+    (first, second) = (start("--seed 1"), start("--seed 1"))
+    simulate(only: [], () => {
+      sim.set_max_delay(20ms)
+      first.type_text("wawwddds\rdddq")
+      second.type_text("dddsaassdsnndq")
+      expect first.wait_for_exit(1m) == 0 and second.wait_for_exit(1m) == 0
+    })
+
+    game = start("")
+    expect shows(press(game, "b"), ["finished ★★★ in 8 ", "1 gates, 3 steps", "2 gates, 1 step"])
+    expect quit(game) == 0
+  })
+}
+
+test "whatever fails, the logbook opens, with the earlier walk and record or the later"
+    with scenarios {
+  on_a_new_machine(() => {
+    play("--seed 1", "dddsaassdsnddd")
+    ending = simulate(() => {
+      sitting = start("")
+      sitting.type_text("prwawwdddsq")
+      sitting.wait_for_exit(1h)
+    })
+
+    power_loss()
+    scenarios.main_host().start()
+    game = start("")
+    page = press(game, "b")
+    is_later = shows(page, ["finished ★★★ in 8 "])
+    expect is_later or (ending != 0 and shows(page, ["finished ★★☆ in 10 "]))
+    expect shows(page, ["Seed 1 ", "0 of 1 gates, 3 steps"]) and quit(game) == 0
+  })
+}
+
+test "it plays on without a logbook full of junk, leaves it alone, and says why" with scenarios {
+  options = each("--seed 1", "", "--new")
+  on_a_new_machine(() => {
+    play("--seed 1", "ddd")
+    for name, _ in files() { write_file(name, "junk") }
+    junk = files()
+
+    game = start(options)
+    expect shows(press(game, ""), ["World 1: The Die Not saved Gates 0/1 Steps 0 "])
+    _ = press(game, "ddndd")
+    expect quit(game) == 1 and files() == junk
+    expect game.terminal_output().contains("not saved: state/pendulum/last-seed: it's damaged")
+  })
+}
+
+test "it finds a walk that's impossible in another world without her going there" with scenarios {
+  on_a_new_machine(() => {
+    play("--seed 1", "wawwdddsnndd")
+    write_file("state/pendulum/seed-1/world-2", files()["state/pendulum/seed-1/world-1"])
+    before = files()
+
+    game = start("")
+    expect shows(press(game, ""), ["World 3:", "Not saved", "Steps 2 "])
+    expect shows(press(game, "pddb"), ["Not saved", "3 stars in all"])
+    expect quit(game) == 1 and files() == before
+    expect game.terminal_output().contains("seed-1/world-2: it has a walk or a record that's")
+  })
+}
+
+test "it plays if XDG_STATE_HOME names a plain file" with scenarios {
+  on_a_new_machine(() => {
+    write_file("state", "plain")
+    game = start("--seed 1")
+    expect shows(press(game, "dd"), ["Not saved", "Steps 2 "])
+    expect quit(game) == 1 and game.terminal_output().contains("state/pendulum")
+  })
+}
+
+test "it says Not saved while the disk is full, and catches up if there's room again"
+    with scenarios {
+  recovers = each(true, false)
+  on_a_new_machine(() => {
+    first = start("--seed 1")
+    set_disk_fault(:full)
+    _ = press(first, "dddn")
+    wait(500ms)
+    expect shows(press(first, ""), ["Not saved"])
+    if recovers { set_disk_fault(:ok) }
+    wait(500ms)
+    expect shows(press(first, ""), ["Not saved"]) != recovers
+    expect quit(first) == if recovers { 0 } else { 1 }
+
+    set_disk_fault(:ok)
+    game = start("--world 1")
+    expect shows(press(game, ""), [if recovers { "Steps 3 " } else { "Steps 0 " }])
+    expect quit(game) == 0
+  })
+}
+
+test "steps that she takes during a slow save are saved too" with scenarios {
+  on_a_new_machine(() => {
+    first = start("--seed 1")
+    set_disk_fault(:slow(50ms))
+    for _ in 0..10 { _ = press(first, "du") }
+    wait(1900ms)
+    first.signal(:kill)
+    set_disk_fault(:ok)
+
+    game = start("")
+    expect shows(press(game, ""), ["Steps 20 "]) and quit(game) == 0
   })
 }
