@@ -1,4 +1,5 @@
 // Saves the journey in a task beside the screen's, so that no key waits for the disk.
+import screen_io { ScreenIo }
 import tasks
 import ./entry { Entry }
 import ./journey { Journey }
@@ -7,6 +8,9 @@ import ./voyage { WorldNumber }
 
 // A kill may lose two seconds, which have to cover this and the save itself.
 const save_interval = 250ms
+
+// Ctrl-Z waits no longer than this for a disk that's stuck.
+const time_to_suspend = 2s
 
 // Most of a save is waiting for the disk, which can do several together.
 const files_at_once = 16
@@ -96,4 +100,20 @@ fn save_entry(entry: Entry) -> Trouble? {
   logbook.save_entry(entry) catch e { return Trouble { message: "{e}" } }
   Outbox.mark_saved(entry)
   none
+}
+
+// After Ctrl-Z the game may be killed without ever running again, and if it stopped in the middle
+// of a save, it would keep other games from that file. So this has it wait for the save.
+pub data SavesFirst {}
+
+pub SavesFirst is ScreenIo {
+  forward size, palette, is_full_screen, hold, release, draw, write, read, wait_for_resize
+
+  fn suspend(self) -> ScreenIo.suspend {
+    _ = attempted.wait_until(time_to_suspend, () => {
+      not Outbox.is_due() or Outbox.trouble() is not none
+    })
+
+    ScreenIo.suspend()
+  }
 }

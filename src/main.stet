@@ -41,13 +41,15 @@ fn run_view(edit journey: Journey) -> ui.Ending {
 // Takes over the terminal, runs the view until it ends, and then puts the terminal back.
 fn run_on_screen(edit journey: Journey) -> ui.Ending {
   (ending, received) = terminal.full_screen(time_to_stop, screen => with ScreenIo = screen.io() {
-    with ScreenIo = keyboard.EveryKey {} {
-      ended = tasks.cancel_when(() => run_view(edit journey), autosave.keep_saving)
-
-      // This is done while signals are still caught, so that one can't cut it short.
-      autosave.finish(edit journey)
-      ended
+    ended = with ScreenIo = autosave.SavesFirst {} {
+      with ScreenIo = keyboard.EveryKey {} {
+        tasks.cancel_when(() => run_view(edit journey), autosave.keep_saving)
+      }
     }
+
+    // This is done while signals are still caught, so that one can't cut it short.
+    autosave.finish(edit journey)
+    ended
   })
 
   // If a signal stopped the program, it exits by that signal once main has returned.
