@@ -2,18 +2,8 @@
 // worlds to its end by following the guide. Halfway, it strays onto r and visits the next world.
 // The program picks the seed, and a failure prints the screen, which shows it.
 import exec
-import net
-import settings
-import tasks
 import extra/tui
-
-// Plays the program's output on `screen`, which is a terminal emulator, until that shows `text`.
-fn wait_for(terminal: net.Conn, edit screen: tui.Pane, text: Str) {
-  while not screen.frame(0).text().contains(text) {
-    output = tasks.limit_waits(10s, () => terminal.next()) catch _ { none }
-    _ = screen.push(output else panic("it didn't show {text}, but {screen.frame(0).text()}"))
-  }
-}
+import ./player { quit, start, wait_for }
 
 fn guide_line(screen: Str) -> Str {
   screen.cut_text("Guide: ").1 else panic("there's no guide in {screen}")
@@ -32,18 +22,7 @@ fn guided_key(screen: Str) -> Text {
 }
 
 fn main() {
-  program = settings.program("PROGRAM") else panic("PROGRAM isn't set")
-  options = exec.Start {
-    input: :terminal,
-    output: :terminal,
-    rows: 24,
-    columns: 80,
-    // The script starts in an empty folder, so this is nobody's logbook.
-    settings: [exec.EnvVar { name: "XDG_STATE_HOME", value: "state" }],
-    input_permit: exec.any_input(),
-  }
-
-  :started(child) = exec.start(program, options) else panic("it didn't start")
+  child = start()
   terminal = Exec.stream(child, :input) else panic("it has no terminal")
   var screen = tui.Pane.new(80, 24, 0)
   wait_for(terminal, edit screen, "World 1:")
@@ -71,9 +50,5 @@ fn main() {
   wait_for(terminal, edit screen, "World 21:")
   terminal.add("p".bytes)
   wait_for(terminal, edit screen, "That took {steps} steps")
-  terminal.add("q".bytes)
-
-  // Read to the end, since it can't end while the terminal's buffer is full.
-  while tasks.limit_waits(10s, () => terminal.next()) is not none {}
-  if not exec.wait_for_end(child) is :exited(0) { panic("it didn't end cleanly") }
+  quit(child, terminal)
 }
