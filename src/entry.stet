@@ -1,7 +1,12 @@
 // What the logbook has for one world. This module knows nothing about files.
+part entry_laws
+
 import bytes { Bytes }
-import ./game { Diary, Game }
-import ./records { Record }
+import ./game {
+  Diary, Game, finishes, is_equal_walk, is_possible, share_a_world, the_diary_tells_all,
+}
+import ./world { World }
+import ./records { Record, is_as_good }
 
 pub data Entry { game: Game, record: Record? }
 
@@ -16,6 +21,26 @@ pub fn Entry.saved(self) -> Saved {
 
 // Returns none if the walk or the record is impossible in that game's world.
 pub fn Saved.played(self, in_world_of: Game) -> Entry? {
+  claim (result is not none) == @is_possible_in(in_world_of.stage.offer.world)
+  claim if result is some(entry) {
+    entry.game.diary == @walk
+      and entry.is_in_world_of(in_world_of)
+      and entry.game.spyglass is none
+      and entry.game.guide is none
+      and is_as_good(entry.record, Record.of(entry.game))
+      and (entry.record is none
+        or entry.record?.game.diary == @record
+        or entry.record?.game.diary == @walk)
+  }
+
+  claim every held: Record {
+    if result is some(entry)
+        and share_a_world(held.game.value, in_world_of)
+        and held.game.diary == @record {
+      is_as_good(entry.record, held)
+    }
+  }
+
   game = try in_world_of.replayed(@walk)
   var record = Record.of(game)
   if @record is some(diary) {
@@ -28,6 +53,11 @@ pub fn Saved.played(self, in_world_of: Game) -> Entry? {
 // What to save in place of `earlier`, which another game may have written: this walk, and the
 // better record. Returns none if `earlier` is impossible, since it mustn't be replaced then.
 pub fn Entry.saved_over(self, earlier: Saved) -> Saved? {
+  claim (result is not none) == earlier.is_possible_in(@game.stage.offer.world)
+  claim if result is some(saved) and @is_in_world_of(@game) {
+    saved.is_possible_in(@game.stage.offer.world)
+  }
+
   held = (try earlier.played(@game)).record
   Entry { game: @game, record: records.better(held, @record) }.saved()
 }

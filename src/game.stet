@@ -1,5 +1,5 @@
 // A game in progress, in one world. This module knows nothing about the screen.
-part game_laws
+part diary_laws, game_laws
 
 import ./planet { Move, Pose, Tile }
 import ./space { Axis }
@@ -56,12 +56,19 @@ pub type Game {
   // The path leads from home to where she stands, and nothing blocks it.
   claim @state.pose == laws.walked(@stage.offer.world.planet, @stage.offer.world.home, @path)
   claim is_open(@stage.offer.world, @path, @state.opened)
+  // The diary is the whole story of this walk.
+  claim is_possible(@stage.offer.world, @diary) and @steps == @diary.steps.size
+  claim leads_to(@stage.offer.world, @diary, @state, @path, @sand, @event)
+  // She never sees the guide before the finish without the walk being guided, and it stays so.
+  claim @guide is none or @diary.is_guided or @stage.offer.world.is_finished(@state)
+  claim every method except [restart, toggle_guide] { @diary.is_guided == old @diary.is_guided }
   // The guide is never out of date.
   claim if @guide is some(moves) { search.is_shortest_way(@stage.offer.world, @state, moves) }
 
 pub fn Game.new(seed: u32, number: WorldNumber) -> Game {
   claim result.state == result.world().start() and result.state.opened == 0
   claim result.seed == seed and result.number == number and result.steps == 0
+  claim not result.diary.is_guided
 
   stage = voyage.stage(seed, number)
   Game { seed, number, state: stage.offer.world.start(), stage: Frozen.of(stage) }
@@ -69,8 +76,27 @@ pub fn Game.new(seed: u32, number: WorldNumber) -> Game {
 
 // Plays a diary from home, in this game's world. Returns none if the rules don't allow it.
 pub fn Game.replayed(self, diary: Diary) -> Game? {
+  claim (result is not none) == is_possible(@stage.offer.world, diary)
+  claim if result is some(game) {
+    game.diary == diary
+      and share_a_world(game, self)
+      and game.spyglass is none
+      and game.guide is none
+  }
+
   var game = Game { seed: @seed, number: @number, stage: @stage, state: @world().start() }
-  for step in diary.steps {
+  spec is_allowed = is_possible(@stage.offer.world, diary)
+  for at, step in diary.steps {
+    invariant share_a_world(game, self)
+    invariant game.spyglass is none and game.guide is none
+    invariant if is_allowed {
+      game.diary.steps == diary.steps[..at] and game.diary.refused is none
+    }
+
+    proof if is_allowed {
+      earlier_steps_were_allowed(@stage.offer.world, diary.steps, at + 1)
+    }
+
     match step {
       :walk(move) => game.walk(move)
       :retrace => game.retrace()
@@ -93,7 +119,7 @@ pub fn Game.is_finished(self) -> Bool {
 
 pub fn Game.restart(edit self) {
   claim @state == @world().start() and @seed == old @seed and @number == old @number
-  claim @steps == 0
+  claim @steps == 0 and not @diary.is_guided
 
   self = Game.new(@seed, @number)
 }
@@ -112,6 +138,8 @@ pub fn Game.toggle_spyglass(edit self) {
 }
 
 pub fn Game.toggle_guide(edit self) {
+  claim @diary.is_guided == (old @diary.is_guided or not @is_finished())
+
   if not @is_finished() { @diary.is_guided = true }
   @guide = if @guide is none { way_to_finish(@world(), @state) } else { none }
 }
@@ -161,7 +189,6 @@ fn Game.try_step(edit self, move: Move, is_retracing: Bool) {
   }
 
   next = @world().advance(@state, move)
-  @event = @event_on_reaching(next)
   if is_retracing {
     proof the_way_back_is_open(@world(), @path, @state)
     proof a_path_stays_open(@world(), @path, @state.opened, next.opened)
@@ -171,6 +198,7 @@ fn Game.try_step(edit self, move: Move, is_retracing: Bool) {
     @path.push(move)
   }
 
+  @event = event_on_reaching(@stage.offer.world, @state, next, @sand.get(next.pose.tile))
   @sand[@state.pose.tile] = @state.pose.swing()
   @state = next
   @steps += 1
@@ -180,12 +208,10 @@ fn Game.try_step(edit self, move: Move, is_retracing: Bool) {
   if @guide is not none { @guide = way_to_finish(@stage.offer.world, next) }
 }
 
-fn Game.event_on_reaching(self, next: State) -> Event {
-  if next.opened > @state.opened { return :opened_gate(@state.opened) }
-  if @world().pegs.get(next.opened)?.tile == next.pose.tile { return :missed_pegs }
-  if @sand.get(next.pose.tile) is some(swing) and swing != next.pose.swing() {
-    return :came_back_turned
-  }
+fn event_on_reaching(world: World, state: State, next: State, sand_there: Axis?) -> Event {
+  if next.opened > state.opened { return :opened_gate(state.opened) }
+  if world.pegs.get(next.opened)?.tile == next.pose.tile { return :missed_pegs }
+  if sand_there is some(swing) and swing != next.pose.swing() { return :came_back_turned }
 
   :walked
 }

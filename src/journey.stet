@@ -4,7 +4,7 @@ part journey_laws
 import ./entry { Entry, Saved }
 import ./game { Game, goes_on_from, is_same_walk }
 import ./planet { Move }
-import ./records { Record }
+import ./records { Record, is_as_good }
 import ./voyage { WorldNumber }
 
 // What one key asks for.
@@ -39,6 +39,16 @@ pub type Journey {
 }
   claim every number, other in @waiting { other.number == number and other.seed == @game.seed }
   claim every _, other in @waiting { other.spyglass is none and other.guide is none }
+  claim every number, _ in @unread {
+    number != @game.number and not @waiting.has(number) and not @records.has(number)
+  }
+  // A record is a finish of that very world, and never gets worse.
+  claim every number, record in @records {
+    record.game.number == number and record.game.seed == @game.seed
+  }
+  claim every method {
+    every number: WorldNumber { is_as_good(@records.get(number), (old @records).get(number)) }
+  }
 
 pub fn Journey.new(take game: Game) -> Journey {
   claim identical(result.game, old game) and not result.is_asking
@@ -54,6 +64,11 @@ pub fn Journey.resume(
   number: WorldNumber,
   take entries: Map<WorldNumber, Frozen<Saved>>,
 ) -> Journey {
+  claim result.game.seed == seed and result.game.number == number
+  claim result.begins_from((old entries).get(number)?.value)
+  claim result.game.spyglass is none and result.game.guide is none
+  claim not result.is_asking and result.chosen is none
+
   present = entries.swap_remove(number)
   var journey = Journey { game: Game.new(seed, number), unread: entries }
   if present is some(saved) { journey.play_back(number, saved.value) }
@@ -64,14 +79,29 @@ pub fn Journey.has_unread(self) -> Bool { not @unread.is_empty() }
 
 // Plays back one more of the logbook's entries.
 pub fn Journey.read_next(edit self) {
+  claim identical(@game, old @game) and @keeps_every_walk_of(old self)
+
   if @unread.keys().first() is some(number) { @read(number) }
 }
 
 fn Journey.read(edit self, number: WorldNumber) {
+  claim identical(@game, old @game) and @keeps_every_walk_of(old self)
+  claim if (old @unread).get(number) is some(saved) {
+    if @waiting.get(number) is some(game) {
+      game.diary == saved.walk
+    } else {
+      @impossible == number
+    }
+  } else {
+    identical(@waiting, old @waiting)
+  }
+
   if @unread.swap_remove(number) is some(saved) { @play_back(number, saved.value) }
 }
 
 fn Journey.play_back(edit self, number: WorldNumber, saved: Saved) {
+  proved require not @unread.has(number) and not @records.has(number)
+
   Entry { game, record } = saved.played(Game.new(@game.seed, number)) else {
     @impossible = number
     return
@@ -133,8 +163,16 @@ pub fn Journey.obey(edit self, command: Command) {
   }
 
   claim if (old self).game_in(@game.number) is none {
-    @game.state == @game.world().start() and @game.steps == 0
+    @begins_from((old @unread).get(@game.number)?.value)
   }
+
+  // A walk is saved again just if she has changed it, and each finish counts toward the record.
+  claim every number: WorldNumber {
+    @changed.has(number)
+      == ((old @changed).has(number) or (number == before.number and is_changed(before, @game)))
+  }
+
+  claim if is_changed(before, @game) { is_as_good(@records.get(@game.number), Record.of(@game)) }
 
   // Only a restart asks, and only the very next command can say yes.
   claim @is_asking
@@ -145,6 +183,13 @@ pub fn Journey.obey(edit self, command: Command) {
   claim if @is_asking or command is :carry_on { identical(@game, before) }
   claim if command is :restart and not @is_asking {
     @game.state == @game.world().start() and @game.steps == 0
+  }
+
+  claim every number: WorldNumber {
+    if (old self).game_in(number) is some(walk)
+        and (number != before.number or command is :travel(_)) {
+      @keeps(walk)
+    }
   }
 
   claim @game.seed == before.seed and (command is :travel(_) or @game.number == before.number)
@@ -171,13 +216,22 @@ pub fn Journey.obey(edit self, command: Command) {
 }
 
 fn Journey.keep_record(edit self) {
+  claim is_as_good(@records.get(@game.number), Record.of(@game))
+
   if records.better(@records.get(@game.number), Record.of(@game)) is some(record) {
     @records[@game.number] = record
   }
 }
 
 fn Journey.toggle_page(edit self) {
-  while @has_unread() { @read_next() }
+  claim identical(@game, old @game) and @keeps_every_walk_of(old self)
+
+  while @has_unread() {
+    invariant identical(@game, old @game) and @keeps_every_walk_of(old self)
+
+    @read_next()
+  }
+
   @chosen = if @chosen is none { @game.number } else { none }
 }
 
@@ -190,8 +244,9 @@ fn Journey.choose(edit self, change: Int) {
 fn has_walk_to_lose(game: Game) -> Bool { game.steps > 0 and not game.is_finished() }
 
 fn Journey.travel(edit self, change: Int) {
-  claim every number: WorldNumber {
-    if (old self).game_in(number) is some(walk) { @keeps(walk) }
+  claim @keeps_every_walk_of(old self) and @game.seed == old @game.seed
+  claim if (old self).game_in(@game.number) is none {
+    @begins_from((old @unread).get(@game.number)?.value)
   }
 
   sum = @game.number.checked_add(change) else return

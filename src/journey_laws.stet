@@ -5,6 +5,23 @@ spec fn Journey.keeps(self, walk: Game) -> Bool {
   @game_in(walk.number) is some(kept) and is_same_walk(kept, walk)
 }
 
+spec fn Journey.keeps_every_walk_of(self, earlier: Journey) -> Bool {
+  every number: WorldNumber {
+    if earlier.game_in(number) is some(walk) { @keeps(walk) }
+  }
+}
+
+// She has the saved walk. If there's none, or it's reported as impossible, she's at home.
+spec fn Journey.begins_from(self, saved: Saved?) -> Bool {
+  is_at_home = @game.state == @game.world().start() and @game.steps == 0
+  entry = saved else return is_at_home
+  @game.diary == entry.walk or (@impossible == @game.number and is_at_home)
+}
+
+spec fn is_changed(before: Game, after: Game) -> Bool {
+  after.number == before.number and after.diary != before.diary
+}
+
 // She goes `change` worlds along, and does these things in any worlds but the one that she left.
 pub data Outing { change: Int, commands: List<Command> }
 

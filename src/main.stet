@@ -27,6 +27,9 @@ fn Options.voyage(self) -> Voyage {
   if @seed is some(seed) { :with_seed(seed) } else if @new { :unused } else { :last }
 }
 
+// A file is only ever replaced whole, and by one game at a time.
+claim never uses files except [files.read, io.make_folders, io.update]
+
 // How long the program has to finish after a signal such as SIGTERM.
 const time_to_stop = 5s
 
