@@ -72,10 +72,10 @@ pub fn show(edit journey: Journey, is_saved: Bool = true) {
     title_bar(journey.game, is_saved)
     if journey.chosen is some(chosen) {
       page.show(journey, chosen)
-      key_line(page_keys)
+      key_line(page_keys, gap: 3)
     } else {
       show_world(journey)
-      key_line(map_keys)
+      key_line(map_keys, gap: 1)
     }
   })
 
@@ -106,12 +106,13 @@ fn show_world(journey: Journey) {
   }))
 }
 
-// There's room for just one space between the keys, so they're told from their jobs by style.
-fn key_line(keys: [(Str, Str)]) {
-  var runs = List<Run>()
+// The map's keys have room for just one space between them, so they're told from their jobs by
+// style.
+fn key_line(keys: [(Str, Str)], gap: Size) {
+  var runs: List<Run> = [Run { text: " " }]
   for (key, job) in keys {
-    runs.push(Run { text: " {key}", style: Style { bold: true } })
-    runs.push(Run { text: " {job}", style: Style { dim: true } })
+    runs.push(Run { text: key, style: Style { bold: true } })
+    runs.push(Run { text: " {job}{" ".repeat(gap)}", style: Style { dim: true } })
   }
 
   ui.styled_text(runs, wraps: false)
