@@ -1,6 +1,9 @@
+import codec
 import system { FakeDisk, FakeEnv }
 import ./game { Game }
+import ./planet { Move }
 import ./samples { diary_of, moves }
+import ./search
 
 with Env = FakeEnv { vars: Map.of_pairs([("XDG_STATE_HOME", "state"), ("HOME", "home")]) },
   Fs, Disk, FileInfo, FileControl = FakeDisk.new()
@@ -70,4 +73,79 @@ test "an impossible walk or record isn't played or saved over" {
   expect journey.impossible == 1 and journey.game == Game.new(1, 1) and journey.total_stars() == 0
   expect save_walk(1, "R") fails Trouble { .. }
   expect Fs.files[first_world] == contents
+}
+
+test "a logbook that this version wrote still opens" {
+  for (file, hex) in [
+    ("state/pendulum/last-seed", "575e691b81e9ec01"),
+    ("state/pendulum/seed-1/present-world", "d5d3985a81766b01"),
+    (
+      first_world,
+      "dbba983e82fc013682e083ba00019d4fb10064c13682c00655c13682c00655c13682c00655c13682c00655e0",
+    ),
+  ] {
+    Fs.files[file] = codec.from_hex(hex) else panic("it's hex")
+  }
+
+  (journey, trouble) = resume(:last, none)
+  expect trouble is none and journey.game.seed == 1 and journey.game.diary == diary_of("RRRR")
+}
+
+type Action = walk(Move) | finish | guide | restart | switch_worlds | come_back
+
+// The plain version has, for each of two worlds, whether the walk is guided and every finish so
+// far.
+test "whatever she does, she comes back to the same walks and to the best finish in each" (
+  actions: List<Action>,
+) {
+  run_as_written()
+  set_time_limit(120s)
+  var journey = Journey(Game.new(1, 1)), guided = [false, false], at = 0
+  var finishes: [List<(Int, Int)>; 2] = [[], []]
+  for action in actions + [:come_back] {
+    was_finished = journey.game.is_finished()
+    match action {
+      :walk(move) => journey.obey(:steer(move))
+      :finish => {
+        way = search.route(journey.game.world(), journey.game.state) else panic("there's a way")
+        for move in way { journey.obey(:steer(move)) }
+      }
+      :guide => {
+        journey.obey(:toggle_guide)
+        if not was_finished { guided[at] = true }
+      }
+      :restart => {
+        journey.obey(:restart)
+        if journey.is_asking { journey.obey(:restart) }
+        guided[at] = false
+      }
+      :switch_worlds => {
+        journey.obey(:travel(1 - 2 * at))
+        at = 1 - at
+        continue
+      }
+      :come_back => {
+        for entry in journey.take_changes() { save_entry(entry) }
+        save_place(Place { seed: 1, world: at + 1 })
+        before = replace(edit journey, resume(:last, none).0)
+        while journey.has_unread() { journey.read_next() }
+        for number in 1..=2 { expect walk_in(journey, number) == walk_in(before, number) }
+      }
+    }
+
+    game = journey.game
+    if game.is_finished() and not was_finished {
+      stars = if guided[at] { 1 } else if game.steps == game.stage.offer.tour.size { 3 } else { 2 }
+      finishes[at].push((stars, game.steps))
+    }
+
+    for world, earned in finishes {
+      record = journey.records.get(world + 1).map(best => (Int(best.stars()), Int(best.game.steps)))
+      expect record == earned.max_by(((stars, steps)) => (stars, -steps))
+    }
+  }
+}
+
+fn walk_in(journey: Journey, number: WorldNumber) -> Game {
+  journey.game_in(number)?.without_aids() else Game.new(1, number)
 }

@@ -335,6 +335,14 @@ test "Enter goes to the chosen world as n would, and b or Esc just closes the pa
   expect screen_after("dddg bs{each("b", "\x1b")}") == screen_after("dddg ")
 }
 
+test "Esc leaves her where she is, whichever world is chosen" {
+  var journey = Journey(Game.new(1, 1)), session = ui.Session.new((80, 24))
+  session.send_keys("wawwddds\rdddbrrs\rbw\x1b")
+  expect says(render(edit session, edit journey), "World 3: The Domino Gates 0/2 Steps 0")
+  session.send_keys("p")
+  expect says(render(edit session, edit journey), "World 2: The Knot Garden Gates 0/1 Steps 3")
+}
+
 test "the keys that walk up and down move the choice, and stop at the ends" {
   (up, down) = each(("w", "s"), ("k", "j"), ("\x1b[A", "\x1b[B"))
   expect chosen_row(screen_after("b{up}{up}{down}")).starts_with("> 2 ")
