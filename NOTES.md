@@ -67,6 +67,6 @@
   it's next started.
 - Every saved walk and record of the voyage is played again by the rules before it's shown or counted.
   The present world's come first, and the rest are done between keys, or when she needs them. So
-  "Not saved" may come a moment after the start.
+  "Not saved" may come a moment after the start, and the page waits for them if it's opened at once.
 - A save that fails is tried again, and "Not saved" goes once it works. Ctrl-C and signals print the
   reason too, but keep their usual exit codes.

@@ -6,10 +6,12 @@ swinging a quarter turn differently. Knock down each row of pegs by swinging alo
 the gate that it opens, and hang the pendulum in the clock.
 
     stet build
-    tmp/main                        # a new voyage
-    tmp/main --seed 42 --world 5    # the same seed always gives the same worlds
+    tmp/main                        # carry on the last voyage, or begin the first
+    tmp/main --new                  # begin another, with an unused seed
+    tmp/main --seed 42 --world 5    # carry on or begin that seed's voyage, in that world
 
-It wants a terminal of 80 by 24 or more, with UTF-8 and 256 colors. A larger one shows more faces.
+The same seed always gives the same worlds. The game wants a terminal of 80 by 24 or more, with UTF-8
+and 256 colors. A larger one shows more faces.
 
 ## Playing
 
@@ -27,12 +29,39 @@ you can walk on, and the edge has the color of the face beyond.
 | `u` or Backspace | retrace a step |
 | Space | take out the spyglass, which looks around without walking, or put it away |
 | `g` | show or hide the next steps of a shortest way to finish |
-| `r` | start this world again. If that would drop an unfinished walk, it asks first, and a second `r` says yes |
+| `r` | start this world again. If that would drop an unfinished walk, it asks first, and a second `r` says yes. Holding `r` down counts as a yes |
 | Enter | go on from a finished world |
 | `n`, `p` | go to the next or the previous world |
+| `b` | open the logbook's page. Up and down choose a world, Enter goes there, and `b` or Esc closes it |
 | `q` | quit |
 
-Each world keeps its walk until you quit, so if you're stuck you can try another and come back.
+Each world keeps its walk, so if you're stuck you can try another and come back.
+
+| Finishing earns | |
+|-|-|
+| ★★★ | without the guide, and by a shortest way |
+| ★★☆ | without the guide |
+| ★☆☆ | if you've shown the guide since the world was last started. The title bar then says "Guided" |
+
+The spyglass is free. A world's record is its finish with the most stars, and among those the fewest
+steps. Starting again keeps it.
+
+## The logbook
+
+The logbook keeps every seed's voyage: the world that you're in, each world's walk, and the records.
+It's saved as you play, so quitting, Ctrl-C or closing the terminal loses nothing, and a kill loses at
+most the last two seconds. Two games can run at once. If both change one world's walk, the one saved
+last stays, and so does the better record.
+
+It's the folder `pendulum` in `$XDG_STATE_HOME`, or else in `~/.local/state`. **To erase it,** quit the
+game and remove that folder. To erase one voyage, remove just its folder in there, such as `seed-42`.
+
+    rm -r "${XDG_STATE_HOME:-$HOME/.local/state}/pendulum"
+
+If the title bar says "Not saved", you can play on, and quitting prints the reason and the place and
+exits with 1. A save that fails, as on a full disk, is tried again. A file that can't be read, or has
+an impossible walk or record, is left untouched, and that game saves nothing more. Remove the file
+that it names, and the next game saves again, with the rest of the voyage intact.
 
 ## What's proved, and what's tested
 
@@ -59,12 +88,33 @@ key. Which key gives which command, and everything on the screen, is only tested
 
 **Proved for every journey among the worlds** (src/journey.stet and src/journey_laws.stet):
 - Whatever you do in other worlds, you come back to this one's walk exactly as you left it. You arrive
-  with the spyglass put away and the guide hidden, and at home if the world is new to you.
+  with the spyglass put away and the guide hidden, and at home if the world is new to you and the logbook.
 - Retracing brings you back to the same tile with the same swing, even if you visit other worlds
   between any of the steps, unless you finish on the way.
 - No command loses an unfinished walk in any world, except a restart that answers the question.
 - A restart asks exactly when this world is unfinished, you've taken a step, and the question isn't
   already showing. Asking leaves the game as it was, and any other command withdraws the question.
+
+**Proved for every walk and record** (src/diary_laws.stet, src/entry_laws.stet, src/records.stet and
+src/journey.stet):
+- A walk that's saved and played back in the same world is as it was: the tile, the swing, the gates,
+  the count, the sand, the message's event, the way home and whether it's guided. So the rules for
+  retracing hold for it too. The record that comes back is no worse.
+- A world's saved entry is accepted exactly when the rules allow its walk and its record, and the record
+  finishes the world.
+- A record is a finished game with that world's seed and number. It has one star exactly if it's guided,
+  and three exactly if it's unguided and as long as the world's shortest route. Showing the guide before
+  the finish makes a walk guided, nothing else does, and only starting again clears that.
+- No command makes a record worse, and after a finish the record is at least as good as that walk.
+- Saving over another game's entry keeps your walk, with a record as good as either game's. A walk is
+  marked for saving just when you change it.
+- The program changes files only by making folders and by the library's `io.update`, which replaces a
+  file whole, and for one game at a time.
+
+Getting the right entries to the right files and back, in time, is only tested, and so is leaving damage
+alone. Those tests run the whole program on a simulated machine, with two games at once, kills, power
+cuts and a full or slow disk (src/sittings.tests). A script walks 300 worlds in the built program,
+closes its terminal, and times the next start.
 
 **Checked each time that a world is made** (src/search.stet): home is on the surface, and the route
 that the search found is replayed by the game's own rules. It's proved that this can't be skipped, and
@@ -80,8 +130,9 @@ end at the clock with every gate open. It's also proved that a world gets at mos
   gates, corners and pegs are what you'd find there. So is the color of a cut that you can cross.
 - A message that shows some pegs shows them as the map does.
 
-Generated keys, on one seed, are compared with a separate game for each world.
+Generated keys, on one seed, are compared with a separate game for each world, and generated play, with
+quitting and coming back, with a plain list of finishes.
 
-Tests on fixed cases cover the keys, some of the messages, the small picture of the planet, and that a seed
+Tests on fixed cases cover the keys, the page, some of the messages, the small picture of the planet, and that a seed
 keeps its worlds. That counting the tiles around a point ends, and finds at most 6 on the kind of
 planet that the game makes, is tested for every arrangement of the cubes there.
