@@ -1,9 +1,10 @@
 # Notes
 
 ## Open questions
-- **Should one damaged file stop all of a voyage's saving?** Here it does, so that "Not saved" means
-  just that. She keeps whatever could be read, and saving works again in the first game after that
-  file is removed. Other seeds' voyages aren't affected, unless it's the file that names the last seed.
+- **Should a loop that turned the swing be dropped from the way home too?** Here it's kept, though the
+  ticket on loops makes no exception. Without that loop she'd come home swinging the other way, against
+  rules 1 and 10, or be stopped by a narrow passage on the way, against rules 11 and 15. So after
+  `dddsa` in seed 1's first world, `u` goes back around the corner, and home is five presses away.
 
 ## Rules that always hold
 1. Retracing my path exactly brings me back with the swing that I started with.
@@ -22,6 +23,8 @@
 12. A record never gets worse, and always comes from a walk that finished that world and earned those
     stars.
 13. Neither a crash nor a second game spoils my logbook.
+14. Dropping a loop never changes my count of steps, my sand or my open gates.
+15. Retracing gets me home in no more presses than the steps that I've walked.
 
 ## Other rules
 - The swing is a line, with no front or back, so a half turn changes nothing.
@@ -34,6 +37,13 @@
   lengthwise takes at least four more steps.
 - In a world with narrow passages, the search's route uses one, and would be shorter if they were wide.
 - Retracing isn't an undo. It counts as a step, and a refused step doesn't.
+- A step drops a loop from the way home if it brings her to a tile that's on it, with the swing that she
+  had there. Home counts as such a tile, and a step straight back counts as a loop. A tile that was only
+  in a dropped loop closes none. There's no message, and the spyglass and a refused step drop nothing.
+- A loop that turned the swing is dropped only as part of a larger one that didn't. A half turn is no
+  turn, so that loop is dropped, and she may come home with the map upside down.
+- A walk that was saved before loops were dropped comes back as it was, but without those loops on its
+  way home. An older version of the game takes a walk that this one has saved for damaged.
 - Worlds 1 to 8 have fixed shapes and bring in one idea at a time. Later ones have random shapes of 5 to
   10 blocks, and there's no last one. Any world can be played at any time.
 - Making a world gives up after 1,000 layouts. That's a bug in its plan, so it panics: the screen says
@@ -68,5 +78,7 @@
 - Every saved walk and record of the voyage is played again by the rules before it's shown or counted.
   The present world's come first, and the rest are done between keys, or when she needs them. So
   "Not saved" may come a moment after the start, and the page waits for them if it's opened at once.
+- One damaged file stops all of that game's saving. She keeps whatever could be read. Other seeds'
+  voyages aren't affected, unless it's the file that names the last seed.
 - A save that fails is tried again, and "Not saved" goes once it works. Ctrl-C and signals print the
   reason too, but keep their usual exit codes.
