@@ -1,6 +1,7 @@
 // A game in progress, in one world. This module knows nothing about the screen.
 part diary_laws, game_laws
 
+import bytes { Bytes }
 import ./planet { Move, Pose, Tile }
 import ./space { Axis }
 import ./voyage { Stage, WorldNumber }
@@ -26,6 +27,33 @@ pub data Diary {
   refused: Move? = none,
   // The guide has been shown before the finish.
   is_guided: Bool = false,
+}
+
+pub Diary is Bytes {
+  version = 2
+
+  fn upgrade(take old: DiaryV1) -> Diary {
+    Diary { steps: spelled_out(old.steps), refused: old.refused, is_guided: old.is_guided }
+  }
+}
+
+// The diary as it was first saved, when :retrace took back any move, even one that closed a loop.
+data DiaryV1 { steps: List<Step> = [], refused: Move? = none, is_guided: Bool = false }
+
+pub DiaryV1 is Bytes
+
+// The same walk, with each of a DiaryV1's retraced steps taken by hand. One that had no move to
+// take back is left as it is, so that an impossible walk stays impossible.
+fn spelled_out(steps: [Step]) -> List<Step> {
+  var by_hand = List<Step>(), moves = List<Move>()
+  for step in steps {
+    if step is :walk(move) { moves.push(move) }
+    by_hand.push(
+      if step is :retrace and moves.pop() is some(last) { :walk(last.opposite()) } else { step }
+    )
+  }
+
+  by_hand
 }
 
 pub type Game {

@@ -126,3 +126,36 @@ test "a diary that the rules don't allow isn't played" {
   )
   expect start.replayed(diary) is none
 }
+
+test "a diary of the first version plays back to where that version's rules led" (
+  seed: u32,
+  head_start: u8,
+  actions: List<Action>,
+) {
+  start = Game.new(seed, 1 + seed % 5)
+  world = start.world()
+  lead_in = start.stage.offer.tour.first_items(head_start).map(move => Action.walk(move))
+  var state = world.start(), moves = List<Move>(), steps = List<Step>(), sand = Map<Tile, Axis>()
+  for action in lead_in + actions {
+    move = if action is :walk(way) { way } else { (moves.pop() else continue).opposite() }
+    if world.is_finished(state) or world.obstacle(state, move) is not none { continue }
+    if action is :walk(_) { moves.push(move) }
+    steps.push(if action is :walk(_) { :walk(move) } else { :retrace })
+    sand[state.pose.tile] = state.pose.swing()
+    state = world.advance(state, move)
+  }
+
+  game = start.replayed(upgraded(DiaryV1 { steps })) else panic("it's possible")
+  expect game.state == state and game.steps == steps.size and game.sand == sand
+}
+
+fn upgraded(diary: DiaryV1) -> Diary {
+  bytes.try_decode<Diary>(bytes.encode(diary)) else panic("it can be read")
+}
+
+test "a diary of the first version keeps its message and its guide, and may still be impossible" {
+  expect upgraded(DiaryV1 { refused: :left, is_guided: true })
+    == Diary { refused: :left, is_guided: true }
+  expect Game.new(1, 1).replayed(upgraded(DiaryV1 { steps: [:walk(:right), :retrace, :retrace] }))
+    is none
+}

@@ -75,7 +75,7 @@ test "an impossible walk or record isn't played or saved over" {
   expect Fs.files[first_world] == contents
 }
 
-test "a logbook that this version wrote still opens" {
+test "a logbook that the first version wrote still opens" {
   for (file, hex) in [
     ("state/pendulum/last-seed", "575e691b81e9ec01"),
     ("state/pendulum/seed-1/present-world", "d5d3985a81766b01"),
@@ -89,6 +89,27 @@ test "a logbook that this version wrote still opens" {
 
   (journey, trouble) = resume(:last, none)
   expect trouble is none and journey.game.seed == 1 and journey.game.diary == diary_of("RRRR")
+}
+
+test "a walk and a record that retraced their loops in the first version come back as they were" {
+  // That version saved this after ddauuu wawwddds r ddwasu.
+  Fs.files[first_world] = codec.from_hex(
+    "ef419d9a82fc01368283ba00019d4fb1006ec13682c00655c13682c00655c13682c03afec0dfa5c0dfa5c0dfa5"
+      + "c13682c06348c13682c03afec13682c06348c13682c06348c13682c00655c13682c00655c13682c00655c13682"
+      + "c0ac84e083ba00019d4fb10066c13682c00655c13682c00655c13682c06348c13682c03afec13682c0ac84c0df"
+      + "a5e0"
+  ) else panic("it's hex")
+
+  (resumed, trouble) = resume(:with_seed(1), none)
+  expect trouble is none and resumed.game.diary == diary_of("RRULDU")
+  expect resumed.records[1].game.diary == diary_of("RRLRLLULUURRRD")
+
+  // It can be saved over, and her retracing from now on isn't taken for that version's.
+  var journey = resumed
+  journey.obey(:steer(:down))
+  journey.obey(:retrace)
+  for entry in journey.take_changes() { save_entry(entry) }
+  expect resume(:with_seed(1), none) == (journey, none)
 }
 
 type Action = walk(Move) | finish | guide | restart | switch_worlds | come_back
