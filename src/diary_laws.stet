@@ -2,7 +2,7 @@
 part of game
 
 // What a walk has left behind, just after a step.
-spec data Trail { state: State, path: List<Move>, sand: SpecMap<Tile, Axis>, event: Event }
+spec data Trail { state: State, path: List<Stride>, sand: SpecMap<Tile, Axis>, event: Event }
 
 // Where these steps lead from home, or none if the rules refuse one of them.
 spec fn trail(world: World, steps: [Step]) -> Trail? {
@@ -14,13 +14,21 @@ spec fn trail(world: World, steps: [Step]) -> Trail? {
   }
 
   before = try trail(world, steps[..steps.size - 1])
-  move = if last is :walk(way) { way } else { (try before.path.last()).opposite() }
+  move = if last is :walk(way) {
+    way
+  } else {
+    way_back(world, try before.path.last(), before.state.pose)
+  }
+
   if world.is_finished(before.state) or not world.is_clear(before.state, move) { return none }
 
   state = world.advance(before.state, move)
   Trail {
     state,
-    path: if last is :retrace { before.path[..before.path.size - 1] } else { before.path + [move] },
+    path: match before.path.find_last_where(stride => stride.from.is_like(state.pose)) {
+      some(loop_start) => before.path[..loop_start]
+      none => before.path + [Stride { from: before.state.pose, move }]
+    },
     sand: before.sand.with_entry(before.state.pose.tile, before.state.pose.swing()),
     event: event_on_reaching(world, before.state, state, before.sand.get(state.pose.tile)),
   }
@@ -63,7 +71,7 @@ spec fn leads_to(
   world: World,
   diary: Diary,
   state: State,
-  path: [Move],
+  path: [Stride],
   sand: Map<Tile, Axis>,
   event: Event,
 ) -> Bool {

@@ -56,6 +56,9 @@ fn spelled_out(steps: [Step]) -> List<Step> {
   by_hand
 }
 
+// One step of the way from home: how she stood, and the move that she made.
+pub data Stride { from: Pose, move: Move }
+
 pub type Game {
   pub readonly seed: u32,
   pub readonly number: WorldNumber,
@@ -69,8 +72,8 @@ pub type Game {
   pub readonly spyglass: Pose? = none,
   // A shortest way to finish from here, while the guide is on.
   pub readonly guide: List<Move>? = none,
-  // The moves that lead here from home, without those that have been retraced.
-  pub readonly path: List<Move> = [],
+  // Her way home: the steps that led here, without the loops that left the swing as it was.
+  pub readonly path: List<Stride> = [],
   pub readonly diary: Diary = Diary {},
 }
   // Whatever key is pressed, she stays put, takes one step by the rules that the tour was checked
@@ -82,8 +85,9 @@ pub type Game {
   claim @stage.offer.world.planet.has_tile(@state.pose.tile)
   claim @state.opened <= @stage.offer.world.pegs.size
   // The path leads from home to where she stands, and nothing blocks it.
-  claim @state.pose == laws.walked(@stage.offer.world.planet, @stage.offer.world.home, @path)
-  claim is_open(@stage.offer.world, @path, @state.opened)
+  claim is_way_home(@stage.offer.world, @path, @state)
+  // It never comes to a tile twice with the same swing, and is no longer than her walk.
+  claim has_no_loop(@path, @state.pose) and @path.size <= @steps
   // The diary is the whole story of this walk.
   claim is_possible(@stage.offer.world, @diary) and @steps == @diary.steps.size
   claim leads_to(@stage.offer.world, @diary, @state, @path, @sand, @event)
@@ -182,6 +186,20 @@ pub fn Game.steer(edit self, move: Move) {
   claim @state == if is_walking { @world().advance(old @state, move) } else { old @state }
   claim @steps == old @steps + Int(is_walking and @world().is_clear(old @state, move))
   claim (@spyglass is none) == (old @spyglass is none)
+
+  // A step leaves its sand, and either closes a loop or makes the way home longer.
+  claim if @steps > old @steps {
+    spec before = old @state.pose
+    (every tile: Tile {
+      @sand.get(tile) == if tile == before.tile { before.swing() } else { (old @sand).get(tile) }
+    })
+      and if (old @path).any(stride => stride.from.is_like(@state.pose)) {
+        is_back_on(old @path, self)
+      } else {
+        @path == old @path + [Stride { from: before, move }]
+      }
+  }
+
   claim goes_on_from(self, old self)
 
   if @spyglass is some(pose) { @spyglass = @world().planet.step(pose, move) } else { @walk(move) }
@@ -189,12 +207,12 @@ pub fn Game.steer(edit self, move: Move) {
 
 fn Game.walk(edit self, move: Move) { @try_step(move, is_retracing: false) }
 
-// Walks back over the last step. This isn't an undo: it counts as a step, and gates stay open.
+// Takes a step along the way home. This isn't an undo: it counts as a step, and gates stay open.
 pub fn Game.retrace(edit self) {
   // No wall, passage or gate ever refuses this.
   spec can_retrace = not (old @path).is_empty() and not (old self).is_finished()
   claim if can_retrace {
-    @path == (old @path)[..old @path.size - 1] and @steps == old @steps + 1
+    @path.size == old @path.size - 1 and is_back_on(old @path, self) and @steps == old @steps + 1
   } else {
     identical(self, old self)
   }
@@ -203,11 +221,18 @@ pub fn Game.retrace(edit self) {
 
   last = @path.last() else return
   proof the_way_back_is_open(@world(), @path, @state)
-  @try_step(last.opposite(), is_retracing: true)
+  @try_step(way_back(@world(), last, @state.pose), is_retracing: true)
+}
+
+// The move that takes back a stride. A loop that was dropped since may have turned her map over.
+fn way_back(world: World, stride: Stride, pose: Pose) -> Move {
+  pose.same_way(world.planet.step(stride.from, stride.move), stride.move.opposite())
 }
 
 fn Game.try_step(edit self, move: Move, is_retracing: Bool) {
-  proved require if is_retracing { @path.last() == move.opposite() }
+  proved require if is_retracing {
+    @path.last() is some(last) and move == way_back(@world(), last, @state.pose)
+  }
 
   if @is_finished() { return }
   if @world().obstacle(@state, move) is some(obstacle) {
@@ -217,13 +242,13 @@ fn Game.try_step(edit self, move: Move, is_retracing: Bool) {
   }
 
   next = @world().advance(@state, move)
-  if is_retracing {
-    proof the_way_back_is_open(@world(), @path, @state)
-    proof a_path_stays_open(@world(), @path, @state.opened, next.opened)
-    _ = @path.pop()
+
+  // A loop that turned the swing has to stay. Without it she'd retrace with the wrong swing, and a
+  // narrow passage could keep her from home.
+  if @path.find_last_where(stride => stride.from.is_like(next.pose)) is some(loop_start) {
+    @path.truncate(loop_start)
   } else {
-    proof a_longer_path_stays_open(@world(), @path, @state, move, next.opened)
-    @path.push(move)
+    @path.push(Stride { from: @state.pose, move })
   }
 
   @event = event_on_reaching(@stage.offer.world, @state, next, @sand.get(next.pose.tile))

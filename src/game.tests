@@ -1,3 +1,4 @@
+import random
 import ./model
 import ./samples { kinds_of_world }
 import ./world { Pegs }
@@ -29,9 +30,10 @@ test "retracing any walk leads home with the same swing" (seed: u32, world: u8, 
   var game = Game.new(seed, 1 + world % 9)
   for move in moves { game.walk(move) }
   if game.is_finished() { return }
-  (steps, opened) = (game.steps, game.state.opened)
+  (steps, opened, from_home) = (game.steps, game.state.opened, game.path.size)
   for _ in moves { game.retrace() }
-  expect game.state == State { pose: game.world().home, opened } and game.steps == 2 * steps
+  expect model.walker(game.state) == model.Walker { ..model.at_home(game.world()), opened }
+  expect game.steps == steps + from_home and from_home <= steps
 }
 
 test "wherever she wanders, the guide leads to the clock" (
@@ -63,17 +65,29 @@ test "a game agrees with the plain version of the rules" (
   head_start: u8,
   actions: List<Action>,
 ) {
-  var game = Game.new(seed, kinds_of_world[kind % kinds_of_world.size])
-  world = copy game.world()
+  game = Game.new(seed, kinds_of_world[kind % kinds_of_world.size])
   lead_in = game.stage.offer.tour.first_items(head_start % game.stage.offer.tour.size)
+  compare_with_model(game, lead_in.map(move => Action.walk(move)) + actions)
+}
+
+// It takes a long walk to go around several corners, or through a passage after a loop.
+test "a long ramble and the way home from it agree with the plain version" {
+  number = each(kinds_of_world)
+  var rng = random.new(u64(number))
+  ramble = List.filled_by(3000, _ => Action.walk(Move.all[rng.below(Move.all.size)]))
+  compare_with_model(Game.new(1, number), ramble + List.filled(ramble.size, Action.retrace))
+}
+
+fn compare_with_model(take game: Game, actions: [Action]) {
+  world = copy game.world()
   var she = model.at_home(world), trail = List<model.Walker>(), sand = Map<Tile, Axis>(), steps = 0
-  for action in lead_in.map(move => Action.walk(move)) + actions {
+  for action in actions {
     if model.has_won(world, she) { break }
     var next: model.Walker? = none
     match action {
       :walk(move) => {
         next = model.step(world, she, game.state.pose.heading(move))
-        if next is not none { trail.push(she) }
+        if next is some(reached) { trail = model.without_loop(trail + [she], reached) }
         game.steer(move)
       }
       :retrace => {
@@ -149,8 +163,15 @@ test "a diary of the first version plays back to where that version's rules led"
   expect game.state == state and game.steps == steps.size and game.sand == sand
 }
 
+// A diary has a version only inside a type that's saved.
+data OldFile { diary: DiaryV1 }
+data NewFile { diary: Diary }
+
+OldFile is Bytes { is_saved = true }
+NewFile is Bytes { is_saved = true }
+
 fn upgraded(diary: DiaryV1) -> Diary {
-  bytes.try_decode<Diary>(bytes.encode(diary)) else panic("it can be read")
+  bytes.try_decode<NewFile>(bytes.encode(OldFile { diary }))?.diary else panic("it can be read")
 }
 
 test "a diary of the first version keeps its message and its guide, and may still be impossible" {

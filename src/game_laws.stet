@@ -25,37 +25,60 @@ pub spec fn goes_on_from(later: Game, walk: Game) -> Bool {
 
   later.steps == walk.steps + 1
     and later.state.opened >= walk.state.opened
-    and (walk.path.is_prefix_of(later.path)
-      or later.path == walk.path[..max(walk.path.size - 1, 0)])
-    and later.path.size <= walk.path.size + 1
+    and (is_back_on(walk.path, later)
+      or (walk.path.is_prefix_of(later.path) and later.path.size == walk.path.size + 1))
     and every tile, _ in walk.sand { later.sand.has(tile) }
 }
 
-// Whatever she tries, retracing as many steps as she took brings her back to the same tile with the
-// same swing, unless she has reached the clock and finished.
+// She's on a tile of that earlier way home, with the swing that she had there, and just the part
+// before it is left.
+pub spec fn is_back_on(path: [Stride], game: Game) -> Bool {
+  game.path.is_prefix_of(path)
+    and path.get(game.path.size) is some(stride)
+    and stride.from.is_like(game.state.pose)
+}
+
+// How she stood, that many strides from home, on a path that ends at `end`.
+pub spec fn pose_at(path: [Stride], end: Pose, at: Int) -> Pose { path.get(at)?.from else end }
+
+// Whatever she tries, retracing brings her back to the same tile with the same swing, in no more
+// presses than she took steps. That's unless she finishes, or a dropped loop takes that tile away.
 pub fn retracing_leads_back(take game: Game, moves: [Move]) -> Bool {
   claim result
 
-  (start, steps) = (game.state.pose, game.steps)
-  spec stage = game.stage
-  spec path = game.path
+  (start, steps, from_home) = (game.state.pose, game.steps, game.path.size)
   for move in moves {
-    invariant identical(game.stage, stage)
-    invariant path.is_prefix_of(game.path) and game.path.size - path.size == game.steps - steps
+    invariant from_home <= game.path.size <= from_home + game.steps - steps
+    invariant pose_at(game.path, game.state.pose, from_home).is_like(start)
 
     game.walk(move)
+    if game.path.size < from_home { return true }
   }
 
   taken = game.steps - steps
   for done in 0..taken {
-    invariant identical(game.stage, stage)
-    invariant game.is_finished()
-      or (path.is_prefix_of(game.path) and game.path.size == path.size + taken - done)
+    invariant game.is_finished() or from_home <= game.path.size <= from_home + taken - done
+    invariant pose_at(game.path, game.state.pose, from_home).is_like(start)
+
+    if game.path.size > from_home { game.retrace() }
+  }
+
+  game.is_finished() or game.state.pose.is_like(start)
+}
+
+// From any game, as many presses as she has taken steps bring her home with the swing that she
+// started with, unless she has finished.
+pub fn retracing_leads_home(edit game: Game) {
+  claim identical(game.stage, old game.stage)
+  claim game.is_finished() or game.state.pose.is_like(game.stage.offer.world.home)
+
+  presses = game.steps
+  for done in 0..presses {
+    invariant identical(game.stage, old game.stage)
+    invariant game.is_finished() or game.path.size <= presses - done
 
     game.retrace()
   }
-
-  game.is_finished() or game.state.pose == start
 }
 
 // Wherever she has wandered, she can finish by retracing her path and then following the tour.
@@ -63,27 +86,24 @@ pub fn nobody_is_stranded(take game: Game) -> Bool {
   claim result
 
   stage = copy game.stage
-  (world, tour, steps_home) = (stage.offer.world, stage.offer.tour, game.path.size)
-  for done in 0..steps_home {
-    invariant game.is_finished() or game.path.size == steps_home - done
-
-    game.retrace()
-  }
-
+  (world, tour) = (stage.offer.world, stage.offer.tour)
+  retracing_leads_home(edit game)
+  var on_tour = world.start()
   for at, move in tour {
     // She keeps to the tour, though she may have more gates open than it had.
-    invariant identical(game.stage, stage)
-    invariant game.is_finished() or is_as_far_on(game.state, search.state_before(world, tour, at))
+    invariant identical(game.stage, stage) and on_tour == search.state_before(world, tour, at)
+    invariant game.is_finished() or is_as_far_on(game.state, on_tour)
 
     proof open_gates_do_no_harm(stage.offer, at, game.state)
-    game.walk(move)
+    game.walk(game.state.pose.same_way(on_tour.pose, move))
+    on_tour = world.advance(on_tour, move)
   }
 
   game.is_finished()
 }
 
 spec fn is_as_far_on(state: State, other: State) -> Bool {
-  state.pose == other.pose and state.opened >= other.opened
+  state.pose.is_like(other.pose) and state.opened >= other.opened
 }
 
 proof fn open_gates_do_no_harm(offer: search.Offer, at: Size, state: State) {
@@ -92,7 +112,10 @@ proof fn open_gates_do_no_harm(offer: search.Offer, at: Size, state: State) {
   spec before = search.state_before(offer.world, offer.tour, at)
   spec after = search.state_before(offer.world, offer.tour, at + 1)
   claim if offer.world.planet.has_tile(state.pose.tile) and is_as_far_on(state, before) {
-    is_as_far_on(offer.world.advance(state, offer.tour[at]), after)
+    is_as_far_on(
+      offer.world.advance(state, state.pose.same_way(before.pose, offer.tour[at])),
+      after,
+    )
   }
 
   if offer.world.planet.has_tile(state.pose.tile) and is_as_far_on(state, before) {
@@ -101,28 +124,32 @@ proof fn open_gates_do_no_harm(offer: search.Offer, at: Size, state: State) {
   }
 }
 
-// With that many gates open, nothing blocks any step of this path from home.
-spec fn is_open(world: World, path: [Move], opened: Size) -> Bool {
-  last = path.last() else return true
-  earlier = path[..path.size - 1]
-  is_open(world, earlier, opened)
-    and world.is_clear(State { pose: laws.walked(world.planet, world.home, earlier), opened }, last)
+// The path begins at home. Nothing blocks any of its strides, and each leads to the tile and the
+// swing where the next begins, or where she stands.
+spec fn is_way_home(world: World, path: [Stride], state: State) -> Bool {
+  pose_at(path, state.pose, 0).is_like(world.home) and every at, stride in path {
+    world.planet.has_tile(stride.from.tile)
+      and world.is_clear(State { ..state, pose: stride.from }, stride.move)
+      and world.planet.step(stride.from, stride.move).is_like(pose_at(path, state.pose, at + 1))
+  }
 }
 
-proof fn the_way_back_is_open(world: World, path: [Move], state: State) {
-  require world.planet.has_tile(world.home.tile), not path.is_empty()
-  require is_open(world, path, state.opened),
-    state.pose == laws.walked(world.planet, world.home, path)
+spec fn has_no_loop(path: [Stride], end: Pose) -> Bool {
+  every at, stride in path {
+    every later in at + 1..=path.size { not stride.from.is_like(pose_at(path, end, later)) }
+  }
+}
 
-  spec earlier = path[..path.size - 1]
+proof fn the_way_back_is_open(world: World, path: [Stride], state: State) {
+  require not path.is_empty(), is_way_home(world, path, state)
+
   spec last = path[path.size - 1]
-  spec before = laws.walked(world.planet, world.home, earlier)
-  claim world.is_clear(state, last.opposite())
-  claim world.planet.step(state.pose, last.opposite()) == before
+  spec move = way_back(world, last, state.pose)
+  claim world.is_clear(state, move)
+  claim world.planet.step(state.pose, move).is_like(last.from)
 
-  laws.retracing_restores_the_swing(world.planet, world.home, earlier)
-  laws.a_step_can_be_taken_back(world.planet, before, last)
-  a_way_in_is_a_way_out(world, State { pose: before, opened: state.opened }, last)
+  laws.a_step_can_be_taken_back(world.planet, last.from, last.move)
+  a_way_in_is_a_way_out(world, State { ..state, pose: last.from }, last.move)
 }
 
 proof fn a_way_in_is_a_way_out(world: World, state: State, move: Move) {
@@ -131,30 +158,4 @@ proof fn a_way_in_is_a_way_out(world: World, state: State, move: Move) {
     State { ..state, pose: world.planet.step(state.pose, move) },
     move.opposite(),
   )
-}
-
-proof fn a_path_stays_open(world: World, path: [Move], opened: Size, later: Size) {
-  require world.planet.has_tile(world.home.tile), is_open(world, path, opened), later >= opened
-  claim is_open(world, path, later)
-
-  if not path.is_empty() {
-    a_path_stays_open(world, path[..path.size - 1], opened, later)
-  }
-}
-
-proof fn a_longer_path_stays_open(
-  world: World,
-  path: [Move],
-  state: State,
-  move: Move,
-  later: Size,
-) {
-  require world.planet.has_tile(world.home.tile),
-    is_open(world, path, state.opened),
-    later >= state.opened
-  require state.pose == laws.walked(world.planet, world.home, path), world.is_clear(state, move)
-  claim is_open(world, path + [move], later)
-
-  laws.retracing_restores_the_swing(world.planet, world.home, path)
-  a_path_stays_open(world, path, state.opened, later)
 }

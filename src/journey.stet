@@ -2,7 +2,7 @@
 part journey_laws
 
 import ./entry { Entry, Saved }
-import ./game { Game, goes_on_from, is_same_walk }
+import ./game { Game, goes_on_from, is_back_on, is_same_walk, pose_at }
 import ./planet { Move }
 import ./records { Record, is_as_good }
 import ./voyage { WorldNumber }
@@ -150,7 +150,9 @@ pub fn Journey.obey(edit self, command: Command) {
     if before.path.is_empty() or before.is_finished() {
       identical(@game, before)
     } else {
-      @game.path == before.path[..before.path.size - 1] and identical(@game.stage, before.stage)
+      @game.path.size == before.path.size - 1
+        and is_back_on(before.path, @game)
+        and identical(@game.stage, before.stage)
     }
   }
 

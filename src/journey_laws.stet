@@ -41,35 +41,33 @@ pub fn go_and_come_back(edit journey: Journey, outing: Outing) {
   journey.obey(:travel(number - journey.game.number))
 }
 
-// Retracing as many steps as she took brings her back to the same tile with the same swing, even
-// with an outing before any step, unless she has reached the clock and finished.
+// Retracing brings her back to the same tile with the same swing, in no more presses than she took
+// steps, even with an outing before any step. That's unless she finishes, or a dropped loop takes
+// that tile away, which can't happen if it's where her way home ends.
 pub fn retracing_leads_back(take journey: Journey, moves: [Move], outings: [Outing]) -> Bool {
   claim result
 
-  (start, steps) = (journey.game.state.pose, journey.game.steps)
-  spec stage = journey.game.stage
-  spec path = journey.game.path
+  (start, steps, from_home) = (journey.game.state.pose, journey.game.steps, journey.game.path.size)
   for at, move in moves {
-    invariant identical(journey.game.stage, stage)
-    invariant path.is_prefix_of(journey.game.path)
-    invariant journey.game.path.size - path.size == journey.game.steps - steps
+    invariant from_home <= journey.game.path.size <= from_home + journey.game.steps - steps
+    invariant pose_at(journey.game.path, journey.game.state.pose, from_home).is_like(start)
 
     if outings.get(at) is some(outing) { go_and_come_back(edit journey, outing) }
     journey.obey(:steer(move))
+    if journey.game.path.size < from_home { return true }
   }
 
   taken = journey.game.steps - steps
   for done in 0..taken {
-    invariant identical(journey.game.stage, stage)
     invariant journey.game.is_finished()
-      or (path.is_prefix_of(journey.game.path)
-        and journey.game.path.size == path.size + taken - done)
+      or from_home <= journey.game.path.size <= from_home + taken - done
+    invariant pose_at(journey.game.path, journey.game.state.pose, from_home).is_like(start)
 
     if outings.get(moves.size + done) is some(outing) { go_and_come_back(edit journey, outing) }
-    journey.obey(:retrace)
+    if journey.game.path.size > from_home { journey.obey(:retrace) }
   }
 
-  journey.game.is_finished() or journey.game.state.pose == start
+  journey.game.is_finished() or journey.game.state.pose.is_like(start)
 }
 
 // No command loses an unfinished walk in any world, unless it's a restart that answers the

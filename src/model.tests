@@ -59,6 +59,18 @@ pub fn step(world: World, from: Walker, heading: Direction) -> Walker? {
   Walker { tile, swing, opened: from.opened + if strikes { 1 } else { 0 } }
 }
 
+// What's left of her way home when she reaches a tile. If she was on it with that swing, it ends
+// just before that.
+pub fn without_loop(way_home: [Walker], she: Walker) -> List<Walker> {
+  var left = List<Walker>()
+  for earlier in way_home {
+    if earlier.tile == she.tile and earlier.swing == she.swing { break }
+    left.push(earlier)
+  }
+
+  left
+}
+
 // The fewest steps from `start` to a goal, or none if there's no way.
 pub fn distance(world: World, start: Walker, is_goal: fn(Walker) -> Bool) -> Size? {
   var seen = Set.of([start]), ring: List<Walker> = [start], steps = 0

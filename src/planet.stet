@@ -59,6 +59,14 @@ pub fn Edge.ends(self) -> List<Point> {
 
 pub fn Pose.swing(self) -> Axis { @right.axis }
 
+// She's on the same tile with the same swing, though her map may be the other way up.
+pub fn Pose.is_like(self, other: Pose) -> Bool { @tile == other.tile and @swing() == other.swing() }
+
+// The move that goes where `move` would from a pose that's like this one.
+pub fn Pose.same_way(self, other: Pose, move: Move) -> Move {
+  if @heading(move) == other.heading(move) { move } else { move.opposite() }
+}
+
 pub fn Pose.heading(self, move: Move) -> Direction {
   match move {
     :up => @up

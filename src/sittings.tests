@@ -67,6 +67,20 @@ test "she comes back to every walk, however the game ended" with scenarios {
   })
 }
 
+test "a dropped loop stays dropped after a visit to another world, and after quitting"
+    with scenarios {
+  on_a_new_machine(() => {
+    play("--seed 1", "ddwasnp")
+    second = start("")
+    expect shows(press(second, ""), ["World 1:", "Steps 5 "])
+    expect shows(press(second, "u"), ["Steps 6 "]) and quit(second) == 0
+
+    third = start("")
+    expect shows(press(third, ""), ["Steps 6 "]) and shows(press(third, "u"), ["Steps 6 "])
+    expect shows(press(third, "a"), ["Gate 1 is shut"]) and quit(third) == 0  // It's beside home.
+  })
+}
+
 test "a record outlasts starting again and quitting" with scenarios {
   on_a_new_machine(() => {
     play("--seed 1", "dddsaassdsrggwawwdddsrwawwdddsr")
