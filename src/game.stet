@@ -205,12 +205,20 @@ pub fn Game.steer(edit self, move: Move) {
   if @spyglass is some(pose) { @spyglass = @world().planet.step(pose, move) } else { @walk(move) }
 }
 
-fn Game.walk(edit self, move: Move) { @try_step(move, is_retracing: false) }
+fn Game.walk(edit self, move: Move) {
+  claim (old self).is_finished() or @state == @stage.offer.world.advance(old @state, move)
+
+  @try_step(move, is_retracing: false)
+}
 
 // Takes a step along the way home. This isn't an undo: it counts as a step, and gates stay open.
 pub fn Game.retrace(edit self) {
   // No wall, passage or gate ever refuses this.
   spec can_retrace = not (old @path).is_empty() and not (old self).is_finished()
+  claim if can_retrace {
+    @diary.steps == old @diary.steps + [:retrace] and @diary.refused is none
+  }
+
   claim if can_retrace {
     @path.size == old @path.size - 1 and is_back_on(old @path, self) and @steps == old @steps + 1
   } else {

@@ -94,8 +94,7 @@ pub fn nobody_is_stranded(take game: Game) -> Bool {
     invariant identical(game.stage, stage) and on_tour == search.state_before(world, tour, at)
     invariant game.is_finished() or is_as_far_on(game.state, on_tour)
 
-    proof open_gates_do_no_harm(stage.offer, at, game.state)
-    game.walk(game.state.pose.same_way(on_tour.pose, move))
+    keep_to_the_tour(edit game, on_tour, move)
     on_tour = world.advance(on_tour, move)
   }
 
@@ -106,22 +105,34 @@ spec fn is_as_far_on(state: State, other: State) -> Bool {
   state.pose.is_like(other.pose) and state.opened >= other.opened
 }
 
-proof fn open_gates_do_no_harm(offer: search.Offer, at: Size, state: State) {
-  require at < offer.tour.size
+// She goes the way that `move` leads from `on_tour`, though her map may be the other way up.
+fn keep_to_the_tour(edit game: Game, on_tour: State, move: Move) {
+  proved require game.stage.offer.world.is_clear(on_tour, move)
+  proved require game.is_finished() or is_as_far_on(game.state, on_tour)
+  claim identical(game.stage, old game.stage)
+  claim game.is_finished()
+    or is_as_far_on(game.state, game.stage.offer.world.advance(on_tour, move))
 
-  spec before = search.state_before(offer.world, offer.tour, at)
-  spec after = search.state_before(offer.world, offer.tour, at + 1)
-  claim if offer.world.planet.has_tile(state.pose.tile) and is_as_far_on(state, before) {
-    is_as_far_on(
-      offer.world.advance(state, state.pose.same_way(before.pose, offer.tour[at])),
-      after,
-    )
-  }
+  if game.is_finished() { return }
+  matching = game.state.pose.same_way(on_tour.pose, move)
+  spec next = game.stage.offer.world.advance(game.state, matching)
+  proof open_gates_do_no_harm(game.stage.offer.world, game.state, on_tour, move)
+  prove is_as_far_on(next, game.stage.offer.world.advance(on_tour, move))
+  game.walk(matching)
+  prove game.state == next
+}
 
-  if offer.world.planet.has_tile(state.pose.tile) and is_as_far_on(state, before) {
-    prove offer.world.is_clear(before, offer.tour[at])
-    prove after == offer.world.advance(before, offer.tour[at])
-  }
+proof fn open_gates_do_no_harm(world: World, state: State, other: State, move: Move) {
+  require world.planet.has_tile(state.pose.tile),
+    is_as_far_on(state, other),
+    world.is_clear(other, move)
+
+  spec matching = state.pose.same_way(other.pose, move)
+  claim is_as_far_on(world.advance(state, matching), world.advance(other, move))
+
+  prove state.pose.heading(matching) == other.pose.heading(move)
+  prove world.is_clear(state, matching)
+  prove world.planet.step(state.pose, matching).is_like(world.planet.step(other.pose, move))
 }
 
 // The path begins at home. Nothing blocks any of its strides, and each leads to the tile and the

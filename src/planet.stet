@@ -60,7 +60,12 @@ pub fn Edge.ends(self) -> List<Point> {
 pub fn Pose.swing(self) -> Axis { @right.axis }
 
 // She's on the same tile with the same swing, though her map may be the other way up.
-pub fn Pose.is_like(self, other: Pose) -> Bool { @tile == other.tile and @swing() == other.swing() }
+pub fn Pose.is_like(self, other: Pose) -> Bool {
+  // The laws of retracing use this word too, so a slip here mustn't change what they say.
+  claim result == (@tile == other.tile and @right.axis == other.right.axis)
+
+  @tile == other.tile and @swing() == other.swing()
+}
 
 // The move that goes where `move` would from a pose that's like this one.
 pub fn Pose.same_way(self, other: Pose, move: Move) -> Move {
