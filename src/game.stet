@@ -225,7 +225,7 @@ pub fn Game.retrace(edit self) {
     identical(self, old self)
   }
 
-  claim goes_on_from(self, old self)
+  claim goes_on_from(self, old self) and if can_retrace { @spyglass is none }
 
   last = @path.last() else return
   proof the_way_back_is_open(@world(), @path, @state)

@@ -74,7 +74,6 @@ pub fn retracing_leads_home(edit game: Game) {
 
   presses = game.steps
   for done in 0..presses {
-    invariant identical(game.stage, old game.stage)
     invariant game.is_finished() or game.path.size <= presses - done
 
     game.retrace()
@@ -90,8 +89,9 @@ pub fn nobody_is_stranded(take game: Game) -> Bool {
   retracing_leads_home(edit game)
   var on_tour = world.start()
   for at, move in tour {
-    // She keeps to the tour, though she may have more gates open than it had.
     invariant identical(game.stage, stage) and on_tour == search.state_before(world, tour, at)
+
+    // She keeps to the tour, though she may have more gates open than it had.
     invariant game.is_finished() or is_as_far_on(game.state, on_tour)
 
     keep_to_the_tour(edit game, on_tour, move)
