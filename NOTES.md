@@ -37,9 +37,8 @@
   lengthwise takes at least four more steps.
 - In a world with narrow passages, the search's route uses one, and would be shorter if they were wide.
 - Retracing isn't an undo. It counts as a step, and a refused step doesn't.
-- A step drops a loop from the way home if it brings her to a tile that's on it, with the swing that she
-  had there. Home counts as such a tile, and a step straight back counts as a loop. A tile that was only
-  in a dropped loop closes none. There's no message, and the spyglass and a refused step drop nothing.
+- Home counts as a tile of the way home, and a tile that was only in a dropped loop doesn't. Dropping a
+  loop has no message, and the spyglass and a refused step drop nothing.
 - A loop that turned the swing is dropped only as part of a larger one that didn't. A half turn is no
   turn, so that loop is dropped, and she may come home with the map upside down.
 - A walk that was saved before loops were dropped comes back as it was, but without those loops on its

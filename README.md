@@ -26,7 +26,7 @@ you can walk on, and the edge has the color of the face beyond.
 | Key | |
 |-|-|
 | arrows, `wasd` or `hjkl` | walk |
-| `u` or Backspace | retrace a step |
+| `u` or Backspace | retrace a step toward home, skipping loops |
 | Space | take out the spyglass, which looks around without walking, or put it away |
 | `g` | show or hide the next steps of a shortest way to finish |
 | `r` | start this world again. If that would drop an unfinished walk, it asks first, and a second `r` says yes. Holding `r` down counts as a yes |
@@ -34,6 +34,12 @@ you can walk on, and the edge has the color of the face beyond.
 | `n`, `p` | go to the next or the previous world |
 | `b` | open the logbook's page. Up and down choose a world, Enter goes there, and `b` or Esc closes it |
 | `q` | quit |
+
+Retracing skips your loops. When a step brings you to a tile that's on your way home, with the swing
+that you had there, the loop is dropped from the way home. So is a step that you take back by hand.
+Your steps, sand and open gates stay. **A loop that turned your swing isn't skipped:** `u` takes you
+back around it, so that every passage lets you through, and you come home with the swing that you
+left with.
 
 Each world keeps its walk, so if you're stuck you can try another and come back.
 
@@ -80,8 +86,12 @@ key. Which key gives which command, and everything on the screen, is only tested
   swing. The next gate opens exactly when you step on its pegs swinging along them.
 - A game starts at home, on the surface, with every gate shut, and you move only by those rules.
   It's finished exactly when you're at the clock with every gate open.
-- Until you finish, retracing is never refused, even through gates and passages, and retracing as
-  many steps as you took brings you back to the same tile with the same swing.
+- A step drops a loop exactly when it brings you to a tile of your way home with the swing that you had
+  there, and what's left is the way home from that tile. It counts, leaves sand and opens a gate just
+  as any other step does.
+- Until you finish, retracing is never refused, even through gates and passages. Each press takes you
+  one tile along your way home, with the swing that you had there. You get home, with the swing that
+  you started with, in no more presses than you took steps.
 - You can finish from wherever you've wandered, by retracing to home and following the world's route.
 - The search finds a way to finish if there is one, and none is shorter. So a world's route is a
   shortest one, and so is the guide's from where you stand (src/search.stet).
@@ -90,7 +100,7 @@ key. Which key gives which command, and everything on the screen, is only tested
 - Whatever you do in other worlds, you come back to this one's walk exactly as you left it. You arrive
   with the spyglass put away and the guide hidden, and at home if the world is new to you and the logbook.
 - Retracing brings you back to the same tile with the same swing, even if you visit other worlds
-  between any of the steps, unless you finish on the way.
+  between any of the steps, unless you finish on the way or that tile is dropped with a loop.
 - No command loses an unfinished walk in any world, except a restart that answers the question.
 - A restart asks exactly when this world is unfinished, you've taken a step, and the question isn't
   already showing. Asking leaves the game as it was, and any other command withdraws the question.
@@ -114,7 +124,8 @@ src/journey.stet):
 Getting the right entries to the right files and back, in time, is only tested, and so is leaving damage
 alone. Those tests run the whole program on a simulated machine, with two games at once, kills, power
 cuts and a full or slow disk (src/sittings.tests). A script walks 300 worlds in the built program,
-closes its terminal, and times the next start.
+closes its terminal, and times the next start. That a walk or a record from before loops were dropped
+comes back as it was is only tested too.
 
 **Checked each time that a world is made** (src/search.stet): home is on the surface, and the route
 that the search found is replayed by the game's own rules. It's proved that this can't be skipped, and
