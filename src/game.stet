@@ -207,6 +207,7 @@ pub fn Game.steer(edit self, move: Move) {
 
 fn Game.walk(edit self, move: Move) {
   claim (old self).is_finished() or @state == @stage.offer.world.advance(old @state, move)
+  claim if old @spyglass is none { @spyglass is none }
 
   @try_step(move, is_retracing: false)
 }
@@ -225,7 +226,8 @@ pub fn Game.retrace(edit self) {
     identical(self, old self)
   }
 
-  claim goes_on_from(self, old self) and if can_retrace { @spyglass is none }
+  claim if old @spyglass is none or can_retrace { @spyglass is none }
+  claim goes_on_from(self, old self)
 
   last = @path.last() else return
   proof the_way_back_is_open(@world(), @path, @state)
