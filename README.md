@@ -71,15 +71,15 @@ that it names, and the next game saves again, with the rest of the voyage intact
 
 ## What's proved, and what's tested
 
-The proofs cover calls that return, and stop at the `Journey`, which takes one command for each
-key. Which key gives which command, and everything on the screen, is only tested.
+The proofs say what each command does, such as a step or a restart, if it doesn't crash or hang.
+Which key gives which command, and everything on the screen, is only tested.
 
 **Proved for every planet and every path** (src/laws.stet and src/loop_laws.stet):
 - Retracing a path over the surface restores your position and your swing.
 - A walk that stays on one flat face never changes the swing.
-- A loop of any length that fences off some corners from the rest comes home a quarter turn
-  differently just if it fences off an odd number. A corner is a point where an odd number of tiles
-  meet. The law says nothing of a loop that fences nothing off, as one through a planet's hole may.
+- A loop around an odd number of corners turns the swing by a quarter, and one around an even number
+  doesn't. A corner is a point where an odd number of tiles meet. This leaves out a loop that doesn't
+  divide the surface into an inside and an outside, such as one through a planet's hole.
 
 **Proved for every world and every game** (src/world.stet, src/game.stet and src/game_laws.stet):
 - A step is refused exactly when there's a wall, a shut gate, or a passage that's crosswise to the
@@ -101,31 +101,37 @@ key. Which key gives which command, and everything on the screen, is only tested
   with the spyglass put away and the guide hidden, and at home if the world is new to you and the logbook.
 - Retracing brings you back to the same tile with the same swing, even if you visit other worlds
   between any of the steps, unless you finish on the way or that tile is dropped with a loop.
-- No command loses an unfinished walk in any world, except a restart that answers the question.
-- A restart asks exactly when this world is unfinished, you've taken a step, and the question isn't
-  already showing. Asking leaves the game as it was, and any other command withdraws the question.
+- A restart asks first exactly when this world is unfinished, you've taken a step, and the question
+  isn't already showing. Asking leaves the game as it was, and any other command withdraws the question.
+- No command loses an unfinished walk that this game has loaded or begun, in any world, except a restart
+  that you've confirmed. A second game can still save over that walk in the logbook.
 
 **Proved for every walk and record** (src/diary_laws.stet, src/entry_laws.stet, src/records.stet and
 src/journey.stet):
-- A walk that's saved and played back in the same world is as it was: the tile, the swing, the gates,
-  the count, the sand, the message's event, the way home and whether it's guided. So the rules for
-  retracing hold for it too. The record that comes back is no worse.
-- A world's saved entry is accepted exactly when the rules allow its walk and its record, and the record
+- A walk is saved as its steps. Playing them back in the same world restores the tile, the swing, the
+  gates, the count, the sand, what last happened, the way home and whether it's guided. So the rules for
+  retracing hold for it too. A record that's played back is no worse than it was.
+- Playing back accepts a world's walk and record exactly when the rules allow both, and the record
   finishes the world.
 - A record is a finished game with that world's seed and number. It has one star exactly if it's guided,
   and three exactly if it's unguided and as long as the world's shortest route. Showing the guide before
   the finish makes a walk guided, nothing else does, and only starting again clears that.
-- No command makes a record worse, and after a finish the record is at least as good as that walk.
-- Saving over another game's entry keeps your walk, with a record as good as either game's. A walk is
-  marked for saving just when you change it.
+- No command worsens a record that this game has loaded or earned, and after a finish the record is at
+  least as good as that walk.
+- Saving a world that another game has saved replaces its walk with yours, and keeps the better record.
+  A walk is marked for saving exactly when you change it.
 - The program changes files only by making folders and by the library's `io.update`, which replaces a
   file whole, and for one game at a time.
 
-Getting the right entries to the right files and back, in time, is only tested, and so is leaving damage
-alone. Those tests run the whole program on a simulated machine, with two games at once, kills, power
-cuts and a full or slow disk (src/sittings.tests). A script walks 300 worlds in the built program,
-closes its terminal, and times the next start. That a walk or a record from before loops were dropped
-comes back as it was is only tested too.
+**That your walks and records outlast quitting is only partly proved.** These parts are only tested:
+- Each changed walk and its record reach the right file, in time.
+- The next game loads every walk and record, and forgets none while it's still loading the others.
+- A damaged file is left alone.
+- A walk or a record that was saved before retracing skipped loops comes back as it was.
+
+Tests run the whole program on a simulated machine, with two games at once, kills, power cuts and a
+full or slow disk (src/sittings.tests). A script walks 300 worlds in the built program, closes its
+terminal, and times the next start.
 
 **Checked each time that a world is made** (src/search.stet): home is on the surface, and the route
 that the search found is replayed by the game's own rules. It's proved that this can't be skipped, and
