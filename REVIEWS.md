@@ -36,3 +36,40 @@ README.md or NOTES.md gives each of these, but a player could be hurt. All are w
 3. **Should a damaged `last-seed` hide the voyage?** Type `dd` and `q`, and cut that file short. The next
    game has a random seed and says "Not saved". Remove the file, as README.md advises, and the next one
    begins another random voyage. Hers is intact, but only `--seed 1` finds it, and nothing tells her so.
+
+## 2027-01-09, a second review, at 6c41c96
+One minor bug, which takes a very long voyage. None found in the map, the walking or the stars. The code
+hasn't changed since the review above, so its bug and its questions stand.
+
+Tried in the built program, on a terminal:
+- 13,000 moves in 60 worlds, each predicted from the drawn map alone: walls, gates, passages, pegs and
+  sand. 1,800 looks through the spyglass, compared with walking there. Three stars in each of those
+  worlds, with a quit halfway.
+- The ticket's cases 7 and 8. Records saved by the build from before loops were dropped. Five games
+  saving different finishes of one world at once.
+- Walks of 20,000 steps, keys typed far ahead of the screen, keys after `q` or Ctrl-C, and odd or
+  unfinished escape sequences. Ctrl-Z between `r` and `r`, or followed by `bg` or a kill.
+- Empty, missing and odd values of `HOME`, `XDG_STATE_HOME` and `TERM`, and resizing around the size
+  where the planet and the legend go.
+
+### Bugs
+1. **Minor: a step taken just before `b` isn't saved while the page is loading, and can be lost.**
+   - Input: with no logbook and `--seed 1`, type `wasdn` 1,000 times, and `q`. Start with `--world 1`,
+     which shows Steps 3. At once type `d`, and `b` a tenth of a second later. Three seconds after that,
+     while the page still hasn't appeared, kill the game with SIGKILL. Start with `--world 1` again.
+     Or walk 3,000 worlds, and close the terminal a second after `b`, in place of the kill.
+   - Right: Steps 4. README.md says that "closing the terminal loses nothing, and a kill loses at most
+     the last two seconds". NOTES.md lets the page wait, but not the saving.
+   - Seen: Steps 3, in three tries of three each way. With `x` in place of `b`, it's Steps 4. Nothing was
+     lost with 300 worlds, the size that the logbook's ticket names, where the page takes about a second.
+
+### For the owner to decide
+NOTES.md gives both of these, but a player could be hurt.
+1. **Should closing a forgotten game switch voyages?** Start `--seed 1`, and leave it. In another
+   terminal, start `--new`, type `wasd` and `q`. Close the first terminal, with no key ever pressed in it.
+   The next start is seed 1 with Steps 0. The new voyage is intact, but she needs its random seed to get
+   back, and the game lists no seeds. Only the names of the logbook's folders show it.
+2. **Should an older version call a sound file damaged?** With `--seed 1`, type `wawwddds` and `q`, which
+   earns ★★★. The build at 7c75e70 then says "Not saved", and on quitting that `world-1` is damaged.
+   README.md says to remove such a file, which loses a record that today's build reads well. Only
+   NOTES.md mentions older versions.
