@@ -1,44 +1,7 @@
 // Whole sittings: the real main is started again and again on one simulated machine.
 import sim
-import extra/tui
-import server/scenarios { HostProcess, power_loss, set_disk_fault, start_command, wait, write_file }
-import ./main as program
-
-fn on_a_new_machine(story: fn()) {
-  scenarios.run(program.main, autostart: false, settings: ["XDG_STATE_HOME=state"], story)
-}
-
-fn start(options: Str) -> HostProcess {
-  game = start_command(options, has_terminal: true)
-  wait(100ms)
-  game
-}
-
-// Types the keys, and returns the screen's text with single spaces between its words.
-fn press(game: HostProcess, keys: Str) -> Text {
-  game.type_text(keys)
-  wait(100ms)
-  var pane = tui.Pane.new(80, 24, 0)
-  _ = pane.push(game.terminal_output().bytes)
-
-  // The legend shows pegs both ways, so it's left out.
-  words = pane.frame(0).text().words().list().join(" ")
-  words.replace("┅1┅ pegs you can", "").replace("┇1┇ pegs you'd", "")
-}
-
-fn shows(screen: Str, parts: [Str]) -> Bool { parts.all(part => screen.contains(part)) }
-
-fn quit(game: HostProcess) -> Int? {
-  game.type_text("q")
-  game.wait_for_exit(10s)
-}
-
-// A whole sitting, which has to end well.
-fn play(options: Str, keys: Str) {
-  game = start(options)
-  game.type_text(keys)
-  expect quit(game) == 0
-}
+import server/scenarios { power_loss, set_disk_fault, wait, write_file }
+import ./machine { files, on_a_new_machine, play, press, quit, shows, start }
 
 type Exit = quit | ctrl_c | hang_up | end_of_input | kill
 
@@ -125,8 +88,6 @@ test "each seed has a voyage of its own" with scenarios {
     expect start("--new --seed 1").wait_for_exit(1s) == 2 and files() == before
   })
 }
-
-fn files() -> Map<Text, List<u8>> { scenarios.main_host().edit_disk(disk => copy disk.files) }
 
 test "she comes back with no spyglass, guide, question or page" with scenarios {
   keys = each("ddd r", "dddgb")

@@ -1,0 +1,42 @@
+// Runs the real main on a simulated machine, for several files' tests.
+import extra/tui
+import server/scenarios { HostProcess, start_command, wait }
+import ./main as program
+
+pub fn on_a_new_machine(story: fn()) {
+  scenarios.run(program.main, autostart: false, settings: ["XDG_STATE_HOME=state"], story)
+}
+
+pub fn start(options: Str) -> HostProcess {
+  game = start_command(options, has_terminal: true)
+  wait(100ms)
+  game
+}
+
+// Types the keys, and returns the screen's text with single spaces between its words.
+pub fn press(game: HostProcess, keys: Str) -> Text {
+  game.type_text(keys)
+  wait(100ms)
+  var pane = tui.Pane.new(80, 24, 0)
+  _ = pane.push(game.terminal_output().bytes)
+
+  // The legend shows pegs both ways, so it's left out.
+  words = pane.frame(0).text().words().list().join(" ")
+  words.replace("┅1┅ pegs you can", "").replace("┇1┇ pegs you'd", "")
+}
+
+pub fn shows(screen: Str, parts: [Str]) -> Bool { parts.all(part => screen.contains(part)) }
+
+pub fn quit(game: HostProcess) -> Int? {
+  game.type_text("q")
+  game.wait_for_exit(10s)
+}
+
+// A whole sitting, which has to end well.
+pub fn play(options: Str, keys: Str) {
+  game = start(options)
+  game.type_text(keys)
+  expect quit(game) == 0
+}
+
+pub fn files() -> Map<Text, List<u8>> { scenarios.main_host().edit_disk(disk => copy disk.files) }
