@@ -40,3 +40,11 @@ pub fn play(options: Str, keys: Str) {
 }
 
 pub fn files() -> Map<Text, List<u8>> { scenarios.main_host().edit_disk(disk => copy disk.files) }
+
+// What a game that's started with no options shows. It has to end well.
+pub fn coming_back(keys: Str = "") -> Text {
+  game = start("")
+  screen = press(game, keys)
+  expect quit(game) == 0
+  screen
+}
