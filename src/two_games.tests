@@ -1,5 +1,8 @@
 // What's saved when one game is left open while she plays another.
-import server/scenarios { wait }
+import bytes
+import server/scenarios { read_file_bytes, wait }
+import ./entry { Saved }
+import ./game { Diary, Game }
 import ./machine { coming_back, on_a_new_machine, play, press, quit, shows, start }
 
 test "a key that takes no step doesn't replace the walk that another game has saved"
@@ -55,5 +58,84 @@ test "starting again doesn't replace another game's walk, and retracing does" wi
     // The gate that refuses an a is beside home.
     expect shows(coming_back(), ["Steps {steps} "])
     expect shows(coming_back("a"), ["Gate 1 is shut"]) == (keys == "u")
+  })
+}
+
+table Act          | keys: Str {
+  right            | "d"
+  left             | "a"
+  retrace          | "u"
+  guide            | "g"
+  restart          | "rr"
+  step_and_restart | "wrr"
+  next             | "n"
+  previous         | "p"
+  reopen           | "q"
+}
+
+type Player = first | second
+type Turns = List<(Player, Act)> where it.size <= 24
+
+// A game in the plain version: its walk in each of two worlds, and the walks that it last read or
+// saved there.
+data Sitting { at: Int = 0, walks: List<Game>, seen: List<Diary> }
+
+fn sitting_from(homes: [Game], logbook: [Diary]) -> Sitting {
+  walks = [0, 1].map(at => homes[at].replayed(logbook[at]) else panic("she walked it"))
+  Sitting { walks, seen: logbook }
+}
+
+fn saved_walk(number: Int) -> Diary {
+  file = read_file_bytes("state/pendulum/seed-1/world-{number}") else return Diary {}
+  bytes.try_decode<Saved>(file[4..])?.walk else panic("it's damaged")
+}
+
+test "whatever two games do, one replaces a walk that it hasn't seen just if she steps there" (
+  turns: Turns,
+) with scenarios {
+  set_time_limit(120s)
+  homes = [Game.new(1, 1), Game.new(1, 2)]
+  on_a_new_machine(() => {
+    var logbook: List<Diary> = [Diary {}, Diary {}]
+    var games = [start("--seed 1"), start("--seed 1")]
+    var sittings = [sitting_from(homes, logbook), sitting_from(homes, logbook)]
+    for (player, act) in turns {
+      edit game = games[Int(player)]
+      edit sitting = sittings[Int(player)]
+      if act is :next and sitting.at == 1 { continue }
+
+      game.type_text(act.keys)
+      before = copy sitting.walks[sitting.at]
+      var walk = copy before
+      match act {
+        :right => walk.steer(:right)
+        :left => walk.steer(:left)
+        :retrace => walk.retrace()
+        :guide => walk.toggle_guide()
+        :step_and_restart => walk.steer(:up)
+        :restart | :next | :previous | :reopen => {}
+      }
+
+      (has_stepped, is_changed) = (walk.steps > before.steps, walk.diary != before.diary)
+      if act is :restart | :step_and_restart { walk = homes[sitting.at] }
+      at = sitting.at
+      is_known = logbook[at] == sitting.seen[at] or logbook[at] == walk.diary
+      if has_stepped or ((is_changed or walk.diary != before.diary) and is_known) {
+        (logbook[at], sitting.seen[at]) = (walk.diary, walk.diary)
+      }
+
+      sitting.walks[at] = walk
+      if act is :next | :previous { sitting.at = Int(act is :next) }
+      if act is :reopen {
+        expect game.wait_for_exit(1s) == 0
+        (game, sitting) = (start("--seed 1 --world 1"), sitting_from(homes, logbook))
+      }
+
+      wait(500ms)
+      expect [1, 2].map(saved_walk) == logbook
+    }
+
+    for game in games { expect quit(game) == 0 }
+    expect [1, 2].map(saved_walk) == logbook
   })
 }
