@@ -1,10 +1,7 @@
 # Notes
 
 ## Open questions
-- **Should a loop that turned the swing be dropped from the way home too?** Here it's kept, though the
-  ticket on loops makes no exception. Without that loop she'd come home swinging the other way, against
-  rules 1 and 10, or be stopped by a narrow passage on the way, against rules 11 and 15. So after
-  `dddsa` in seed 1's first world, `u` goes back around the corner, and home is five presses away.
+None.
 
 ## Rules that always hold
 1. Retracing my path exactly brings me back with the swing that I started with.
@@ -25,6 +22,7 @@
 13. Neither a crash nor a second game spoils my logbook.
 14. Dropping a loop never changes my count of steps, my sand or my open gates.
 15. Retracing gets me home in no more presses than the steps that I've walked.
+16. Unless I've taken a step in that world, a game never saves over a walk that it hasn't seen.
 
 ## Other rules
 - The swing is a line, with no front or back, so a half turn changes nothing.
@@ -71,9 +69,11 @@
 - A seed is used once a game has shown it, even with no step taken. The seed last played, and the world
   that she's in, are those of the game that saved last. A game saves as it starts, after a change and
   as it ends.
-- Any change to a walk counts against a second game's, even just a new message or becoming guided.
-  Visiting a world or using the spyglass doesn't. A game sees another's walks and records only when
-  it's next started.
+- A new message, becoming guided and starting again each change a walk, and make it differ from another
+  game's. Visiting a world or using the spyglass doesn't. A game sees another's walks and records only
+  when it's next started.
+- A step lets a game replace another's walk even if she starts the world again before it's saved. A
+  refused step doesn't. A world with nothing saved counts as having a walk that hasn't been begun.
 - Every saved walk and record of the voyage is played again by the rules before it's shown or counted.
   The present world's come first, and the rest are done between keys, or when she needs them. So
   "Not saved" may come a moment after the start, and the page waits for them if it's opened at once.

@@ -56,8 +56,12 @@ steps. Starting again keeps it.
 
 The logbook keeps every seed's voyage: the world that you're in, each world's walk, and the records.
 It's saved as you play, so quitting, Ctrl-C or closing the terminal loses nothing, and a kill loses at
-most the last two seconds. Two games can run at once. If both change one world's walk, the one saved
-last stays, and so does the better record.
+most the last two seconds.
+
+Two games can run at once, and the better record always stays. If another game has saved a different
+walk since this one last read or saved that world, this one replaces it only once you take a step
+there, by hand or by retracing. Until then it goes on showing its own walk, unsaved. **One real step in a
+forgotten game does replace the other's walk.**
 
 It's the folder `pendulum` in `$XDG_STATE_HOME`, or else in `~/.local/state`. **To erase it,** quit the
 game and remove that folder. To erase one voyage, remove just its folder in there, such as `seed-42`.
@@ -104,7 +108,7 @@ Which key gives which command, and everything on the screen, is only tested.
 - A restart asks first exactly when this world is unfinished, you've taken a step, and the question
   isn't already showing. Asking leaves the game as it was, and any other command withdraws the question.
 - No command loses an unfinished walk that this game has loaded or begun, in any world, except a restart
-  that you've confirmed. A second game can still save over that walk in the logbook.
+  that you've confirmed. A step in a second game can still replace that walk in the logbook.
 
 **Proved for every walk and record** (src/diary_laws.stet, src/entry_laws.stet, src/records.stet and
 src/journey.stet):
@@ -118,19 +122,23 @@ src/journey.stet):
   the finish makes a walk guided, nothing else does, and only starting again clears that.
 - No command worsens a record that this game has loaded or earned, and after a finish the record is at
   least as good as that walk.
-- Saving a world that another game has saved replaces its walk with yours, and keeps the better record.
-  A walk is marked for saving exactly when you change it.
+- Saving a world that another game has saved keeps the better record. It replaces the other's walk with
+  yours exactly if yours is marked as having a new step, or the other's is listed as seen. A walk is
+  marked for saving exactly when you change it, and as having a new step exactly when you take one.
 - The program changes files only by making folders and by the library's `io.update`, which replaces a
   file whole, and for one game at a time.
 
 **That your walks and records outlast quitting is only partly proved.** These parts are only tested:
 - Each changed walk and its record reach the right file, in time.
 - The next game loads every walk and record, and forgets none while it's still loading the others.
+- The mark of a new step lasts until that walk is saved, and a walk is listed as seen only if this game
+  read it or tried to write it.
 - A damaged file is left alone.
 - A walk or a record that was saved before retracing skipped loops comes back as it was.
 
 Tests run the whole program on a simulated machine, with two games at once, kills, power cuts and a
-full or slow disk (src/sittings.tests). A script walks 300 worlds in the built program, closes its
+full or slow disk (src/sittings.tests). Generated turns of two games are compared with a plain logbook
+(src/two_games.tests). A script walks 300 worlds in the built program, closes its
 terminal, and times the next start.
 
 **Checked each time that a world is made** (src/search.stet): home is on the surface, and the route

@@ -1,7 +1,8 @@
 // Saves the journey in a task beside the screen's, so that no key waits for the disk.
 import screen_io { ScreenIo }
 import tasks
-import ./entry { Entry }
+import ./entry { Change }
+import ./game { Diary }
 import ./journey { Journey }
 import ./logbook { Place, Trouble }
 import ./voyage { WorldNumber }
@@ -18,49 +19,89 @@ const files_at_once = 16
 // Wakes after each attempt to save.
 pub const attempted = tasks.Notify.new()
 
-pub shared port Outbox = Unsaved { add, stop, is_due, contents, mark_saved, end_attempt, trouble }
+pub shared port Outbox = Unsaved {
+  add,
+  stop,
+  is_due,
+  begin_attempt,
+  seen_in,
+  mark_saved,
+  put_back,
+  end_attempt,
+  trouble,
+}
 
 pub type Unsaved {
   place: Place,
   saved_place: Place? = none,
-  entries: Map<WorldNumber, Entry> = Map(),
+  changes: Map<WorldNumber, Change> = Map(),
+  // For each world, the walk that this game last read or saved, and any that a failed save may have
+  // written since.
+  seen: Map<WorldNumber, List<Diary>>,
+  is_saving: Bool = false,
   // Something in the logbook can't be read or is impossible, so nothing more is written.
   damage: Trouble?,
   // Why the last attempt failed. There will be another.
   failure: Trouble? = none,
 }
 
+// The journey is as it was read from the logbook.
 pub fn Unsaved.new(journey: Journey, damage: Trouble?) -> Unsaved {
-  Unsaved { place: place_of(journey), damage }
+  var seen = Map<WorldNumber, List<Diary>>()
+  for number, walk in journey.walks() { seen[number] = [walk] }
+  Unsaved { place: place_of(journey), seen, damage }
 }
 
 fn place_of(journey: Journey) -> Place {
   Place { seed: journey.game.seed, world: journey.game.number }
 }
 
-fn Unsaved.add(edit self, place: Place, entries: [Entry]) {
+fn Unsaved.add(edit self, place: Place, changes: [Change]) {
   @place = place
-  for entry in entries { @entries[entry.game.number] = entry }
+  for change in changes {
+    number = change.entry.game.number
+    has_stepped = change.has_stepped or @changes.get(number)?.has_stepped == true
+    @changes[number] = Change { ..change, has_stepped }
+  }
 }
 
 fn Unsaved.stop(edit self, damage: Trouble) { @damage = @damage else damage }
 
 fn Unsaved.is_due(self) -> Bool {
-  @damage is none and (not @entries.is_empty() or @saved_place != @place or @failure is not none)
+  @damage is none
+    and (@is_saving or not @changes.is_empty() or @saved_place != @place or @failure is not none)
 }
 
-fn Unsaved.contents(self) -> (Place, List<Entry>)? {
-  if @damage is none { (@place, @entries.values()) } else { none }
+// The changes are taken out, so that what she does while they're written is a change of its own.
+fn Unsaved.begin_attempt(edit self) -> (Place, List<Change>)? {
+  if @damage is not none { return none }
+
+  @is_saving = true
+  (@place, replace(edit @changes, Map()).values())
 }
 
-// She may have walked on while this was being written.
-fn Unsaved.mark_saved(edit self, entry: Entry) {
-  number = entry.game.number
-  if @entries.get(number)?.saved() == entry.saved() { _ = @entries.swap_remove(number) }
+// A world with no file had the walk that hasn't been begun.
+fn Unsaved.seen_in(self, number: WorldNumber) -> List<Diary> { @seen.get(number) else [Diary {}] }
+
+fn Unsaved.mark_saved(edit self, change: Change) {
+  @seen[change.entry.game.number] = [change.entry.game.diary]
+}
+
+// Keeps a change that failed for the next attempt, unless there's a later one, which gets its step.
+fn Unsaved.put_back(edit self, change: Change) {
+  game = change.entry.game
+  edit latest = @changes.get_or_insert(game.number, change)
+  if change.has_stepped {
+    latest.has_stepped = true
+  } else {
+    // It may have been written all the same, and mustn't then be taken for another game's walk.
+    @seen[game.number] = @seen_in(game.number)
+    @seen[game.number].push_unique(game.diary)
+  }
 }
 
 fn Unsaved.end_attempt(edit self, place: Place, failure: Trouble?) {
-  (@saved_place, @failure) = (place, failure)
+  (@saved_place, @failure, @is_saving) = (place, failure, false)
   attempted.wake_all()
 }
 
@@ -89,16 +130,20 @@ pub fn finish(edit journey: Journey) {
 }
 
 fn save() {
-  (place, entries) = Outbox.contents() else return
-  failures = tasks.map(entries, max_tasks: files_at_once, save_entry)
+  (place, changes) = Outbox.begin_attempt() else return
+  failures = tasks.map(changes, max_tasks: files_at_once, save_change)
   var failure = failures.filter_map(each => each).first()
   logbook.save_place(place) catch e { failure = Trouble { message: "{e}" } }
   Outbox.end_attempt(place, failure)
 }
 
-fn save_entry(entry: Entry) -> Trouble? {
-  logbook.save_entry(entry) catch e { return Trouble { message: "{e}" } }
-  Outbox.mark_saved(entry)
+fn save_change(change: Change) -> Trouble? {
+  has_her_walk = logbook.save_change(change, Outbox.seen_in(change.entry.game.number)) catch e {
+    Outbox.put_back(change)
+    return Trouble { message: "{e}" }
+  }
+
+  if has_her_walk { Outbox.mark_saved(change) }
   none
 }
 

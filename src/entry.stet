@@ -10,6 +10,10 @@ import ./records { Record, is_as_good }
 
 pub data Entry { game: Game, record: Record? }
 
+// An entry that has to be saved, and whether she has taken a step there since the last time. That's
+// so even if she has then started the world again.
+pub data Change { entry: Entry, has_stepped: Bool }
+
 // Only the steps are saved, so whatever is read has to be played again by the rules.
 pub data Saved { walk: Diary, record: Diary? }
 
@@ -50,14 +54,24 @@ pub fn Saved.played(self, in_world_of: Game) -> Entry? {
   Entry { game, record }
 }
 
-// What to save in place of `earlier`, which another game may have written: this walk, and the
-// better record. Returns none if `earlier` is impossible, since it mustn't be replaced then.
-pub fn Entry.saved_over(self, earlier: Saved) -> Saved? {
-  claim (result is not none) == earlier.is_possible_in(@game.stage.offer.world)
-  claim if result is some(saved) and @is_in_world_of(@game) {
-    saved.is_possible_in(@game.stage.offer.world)
+// What to save in place of `earlier`, which another game may have written. `seen` has the walks
+// that this game could have left there. The better record stays, whichever walk does. Returns none
+// if `earlier` is impossible, since it mustn't be replaced then.
+pub fn Change.saved_over(self, earlier: Saved, seen: [Diary]) -> Saved? {
+  spec world = @entry.game.stage.offer.world
+  claim (result is not none) == earlier.is_possible_in(world)
+  claim if result is some(saved) and @entry.is_in_world_of(@entry.game) {
+    saved.is_possible_in(world)
   }
 
-  held = (try earlier.played(@game)).record
-  Entry { game: @game, record: records.better(held, @record) }.saved()
+  claim if result is some(saved) {
+    saved.walk
+      == if @has_stepped or seen.has(earlier.walk) { @entry.game.diary } else { earlier.walk }
+  }
+
+  theirs = try earlier.played(@entry.game)
+  Entry {
+    game: if @has_stepped or seen.has(earlier.walk) { @entry.game } else { theirs.game },
+    record: records.better(theirs.record, @entry.record),
+  }.saved()
 }

@@ -8,15 +8,20 @@ test "a record has to be a walk that finished this world" {
   expect Saved { walk: Diary {}, record: diary_of(record) }.played(Game.new(1, 1)) is none
 }
 
-test "the later walk stays, and so does the better record, whoever made it" {
+test "the later walk stays if it has a new step, and the better record does, whoever made it" {
   (mine, theirs) = each((shortest, longer), (longer, shortest))
   entry = Saved { walk: diary_of("RR"), record: diary_of(mine) }.played(Game.new(1, 1))
     else panic("it's possible")
-  expect entry.saved_over(Saved { walk: diary_of(theirs), record: diary_of(theirs) })
-    == Saved { walk: diary_of("RR"), record: diary_of(shortest) }
+  change = Change { entry, has_stepped: each(true, false) }
+  expect change.saved_over(Saved { walk: diary_of(theirs), record: diary_of(theirs) }, [Diary {}])
+    == Saved {
+      walk: diary_of(if change.has_stepped { "RR" } else { theirs }),
+      record: diary_of(shortest),
+    }
 }
 
 test "nothing is saved over an impossible walk" {
   entry = Entry { game: Game.new(1, 1), record: none }
-  expect entry.saved_over(Saved { walk: diary_of("L"), record: none }) is none
+  change = Change { entry, has_stepped: each(true, false) }
+  expect change.saved_over(Saved { walk: diary_of("L"), record: none }, [diary_of("L")]) is none
 }

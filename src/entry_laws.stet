@@ -25,15 +25,22 @@ pub fn an_entry_comes_back(entry: Entry, start: Game) -> Entry? {
   again
 }
 
-// If she saves over another game's entry, her walk stays, with a record as good as either game's.
-pub fn a_second_game_loses_no_record(mine: Entry, theirs: Entry, start: Game) -> Entry? {
-  proved require mine.is_in_world_of(start), theirs.is_in_world_of(start)
+// If she saves over another game's entry, she comes back to a record as good as either game's. The
+// other's walk is intact, unless she has taken a step or this game has seen it, and then hers is.
+pub fn a_second_game_loses_no_record(
+  mine: Change,
+  seen: [Diary],
+  theirs: Entry,
+  start: Game,
+) -> Entry? {
+  proved require mine.entry.is_in_world_of(start), theirs.is_in_world_of(start)
+  spec kept = if mine.has_stepped or seen.has(theirs.game.diary) { mine.entry } else { theirs }
   claim result is some(back)
-    and is_equal_walk(back.game, mine.game)
-    and is_as_good(back.record, mine.record)
+    and is_equal_walk(back.game, kept.game)
+    and is_as_good(back.record, mine.entry.record)
     and is_as_good(back.record, theirs.record)
 
-  again = try (try mine.saved_over(theirs.saved())).played(start)
-  proof the_diary_tells_all(again.game, mine.game)
+  again = try (try mine.saved_over(theirs.saved(), seen)).played(start)
+  proof the_diary_tells_all(again.game, kept.game)
   again
 }

@@ -1,8 +1,8 @@
 // The game in each world that she has visited. This module knows nothing about the screen.
 part journey_laws
 
-import ./entry { Entry, Saved }
-import ./game { Game, goes_on_from, is_back_on, is_same_walk, pose_at }
+import ./entry { Change, Entry, Saved }
+import ./game { Diary, Game, goes_on_from, is_back_on, is_same_walk, pose_at }
 import ./planet { Move }
 import ./records { Record, is_as_good }
 import ./voyage { WorldNumber }
@@ -36,6 +36,8 @@ pub type Journey {
   pub readonly impossible: WorldNumber? = none,
   // The worlds whose walks have changed since `take_changes`.
   changed: Set<WorldNumber> = Set(),
+  // Those where she has taken a step since then.
+  stepped: Set<WorldNumber> = Set(),
 }
   claim every number, other in @waiting { other.number == number and other.seed == @game.seed }
   claim every _, other in @waiting { other.spyglass is none and other.guide is none }
@@ -113,11 +115,20 @@ fn Journey.play_back(edit self, number: WorldNumber, saved: Saved) {
 
 // The entries that have to be saved. The others are left out, as another game may have changed
 // them.
-pub fn Journey.take_changes(edit self) -> List<Entry> {
-  replace(edit @changed, Set()).keys().map(number => Entry {
-    game: @game_in(number) else panic("she has been in any world that has changed"),
-    record: @records.get(number),
+pub fn Journey.take_changes(edit self) -> List<Change> {
+  stepped = replace(edit @stepped, Set())
+  replace(edit @changed, Set()).keys().map(number => {
+    game = @game_in(number) else panic("she has been in any world that has changed")
+    Change { entry: Entry { game, record: @records.get(number) }, has_stepped: stepped.has(number) }
   })
+}
+
+// Her walk in each world that has one, whether or not it has been played back.
+pub fn Journey.walks(self) -> Map<WorldNumber, Diary> {
+  var walks = Map.of_pairs([(@game.number, @game.diary)])
+  for number, other in @waiting { walks[number] = other.diary }
+  for number, saved in @unread { walks[number] = saved.walk }
+  walks
 }
 
 // The game in that world, if she has been there.
@@ -174,6 +185,15 @@ pub fn Journey.obey(edit self, command: Command) {
       == ((old @changed).has(number) or (number == before.number and is_changed(before, @game)))
   }
 
+  // Only a step, by hand or by retracing, lets it replace a walk that this game hasn't seen.
+  claim every number: WorldNumber {
+    @stepped.has(number)
+      == ((old @stepped).has(number)
+        or (number == before.number
+          and (command is :steer(_) | :retrace)
+          and @game.steps > before.steps))
+  }
+
   claim if is_changed(before, @game) { is_as_good(@records.get(@game.number), Record.of(@game)) }
 
   // Only a restart asks, and only the very next command can say yes.
@@ -213,6 +233,7 @@ pub fn Journey.obey(edit self, command: Command) {
 
   if @game.number == number and @game.diary != diary {
     @changed.add(number)
+    if @game.steps > diary.steps.size { @stepped.add(number) }
     @keep_record()
   }
 }

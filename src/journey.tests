@@ -49,6 +49,7 @@ test "only a walk that she has changed has to be saved" {
   )
   var journey = Journey(Game.new(1, 1))
   for command in commands + [:travel(1)] { journey.obey(command) }
-  expect journey.take_changes().map(entry => entry.game.number) == if is_changed { [1] } else { [] }
+  expect journey.take_changes().map(change => change.entry.game.number)
+    == if is_changed { [1] } else { [] }
   expect journey.take_changes().is_empty()
 }

@@ -10,7 +10,8 @@ import crc
 import io
 import settings
 import system
-import ./entry { Entry, Saved }
+import ./entry { Change, Saved }
+import ./game { Diary }
 import ./journey { Journey }
 import ./voyage { WorldNumber }
 
@@ -98,15 +99,25 @@ fn read<T: Bytes<Anywhere> + Owned>(file: Path) -> T? {
   unsealed<T>(file, contents)
 }
 
-// Replaces the saved walk with this one, and keeps the better record.
-pub fn save_entry(entry: Entry) {
-  (seed, number) = (entry.game.seed, entry.game.number)
-  io.make_folders(voyage_folder(seed))
-  file = world_file(seed, number)
+// Saves it as `Change.saved_over` says, and returns false if another game's walk has stayed.
+pub fn save_change(change: Change, seen: [Diary]) -> Bool {
+  game = change.entry.game
+  io.make_folders(voyage_folder(game.seed))
+  file = world_file(game.seed, game.number)
+  var has_her_walk = false
   io.update(file, wait: wait_for_turn, contents => {
-    earlier = contents else return sealed(entry.saved())
-    sealed(entry.saved_over(unsealed<Saved>(file, earlier)) else fail impossible(seed, number))
+    saved = if contents is some(earlier) {
+      change.saved_over(unsealed<Saved>(file, earlier), seen)
+        else fail impossible(game.seed, game.number)
+    } else {
+      change.entry.saved()
+    }
+
+    has_her_walk = saved.walk == game.diary
+    sealed(saved)
   })
+
+  has_her_walk
 }
 
 pub fn save_place(place: Place) {

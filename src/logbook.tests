@@ -10,11 +10,20 @@ with Env = FakeEnv { vars: Map.of_pairs([("XDG_STATE_HOME", "state"), ("HOME", "
 
 const first_world = "state/pendulum/seed-1/world-1"
 
+// This is the only game, so it has seen whatever is saved.
+fn save_changes(edit journey: Journey) {
+  for change in journey.take_changes() {
+    game = change.entry.game
+    earlier = read<Saved>(world_file(game.seed, game.number))
+    expect save_change(change, [earlier?.walk else Diary {}])
+  }
+}
+
 // Takes these steps in the first world, and saves them.
 fn save_walk(seed: u32, letters: Str) -> Journey {
   var journey = Journey(Game.new(seed, 1))
   for move in moves(letters) { journey.obey(:steer(move)) }
-  for entry in journey.take_changes() { save_entry(entry) }
+  for change in journey.take_changes() { _ = save_change(change, []) }
   save_place(Place { seed, world: 1 })
   journey
 }
@@ -108,7 +117,7 @@ test "a walk and a record that retraced their loops in the first version come ba
   var journey = resumed
   journey.obey(:steer(:down))
   journey.obey(:retrace)
-  for entry in journey.take_changes() { save_entry(entry) }
+  save_changes(edit journey)
   expect resume(:with_seed(1), none) == (journey, none)
 }
 
@@ -146,7 +155,7 @@ test "whatever she does, she comes back to the same walks and to the best finish
         continue
       }
       :come_back => {
-        for entry in journey.take_changes() { save_entry(entry) }
+        save_changes(edit journey)
         save_place(Place { seed: 1, world: at + 1 })
         before = replace(edit journey, resume(:last, none).0)
         while journey.has_unread() { journey.read_next() }

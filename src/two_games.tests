@@ -1,6 +1,6 @@
 // What's saved when one game is left open while she plays another.
 import bytes
-import server/scenarios { read_file_bytes, wait }
+import server/scenarios { read_file_bytes, set_disk_fault, wait }
 import ./entry { Saved }
 import ./game { Diary, Game }
 import ./machine { coming_back, on_a_new_machine, play, press, quit, shows, start }
@@ -58,6 +58,37 @@ test "starting again doesn't replace another game's walk, and retracing does" wi
     // The gate that refuses an a is beside home.
     expect shows(coming_back(), ["Steps {steps} "])
     expect shows(coming_back("a"), ["Gate 1 is shut"]) == (keys == "u")
+  })
+}
+
+test "a step that couldn't be saved still counts once she has started again" with scenarios {
+  on_a_new_machine(() => {
+    first = start("--seed 1")
+    play("--seed 1", "ssaaww")
+    set_disk_fault(:full)
+    for keys in ["d", "rr"] {
+      _ = press(first, keys)
+      wait(500ms)
+    }
+
+    set_disk_fault(:ok)
+    expect quit(first) == 0 and shows(coming_back(), ["Steps 0 "])
+  })
+}
+
+test "a game doesn't take what its own failed save wrote for another game's walk" with scenarios {
+  syncs = each(0..4)
+  on_a_new_machine(() => {
+    play("--seed 1", "dd")
+    game = start("")
+    wait(500ms)
+    set_disk_fault(:error_after(syncs))
+    _ = press(game, "g")
+    wait(1s)
+    _ = press(game, "rr")
+    wait(500ms)
+    set_disk_fault(:ok)
+    expect quit(game) == 0 and shows(coming_back(), ["The Die Gates 0/1 Steps 0 "])
   })
 }
 
