@@ -32,6 +32,23 @@ pub fn quit(game: HostProcess) -> Int? {
   game.wait_for_exit(10s)
 }
 
+pub type Exit = quit | ctrl_c | hang_up | end_of_input | kill
+
+pub fn end(game: HostProcess, exit: Exit) {
+  match exit {
+    :quit => game.type_text("q")
+    :ctrl_c => game.type_text("\x03")
+    :hang_up => game.signal(:hup)
+    :end_of_input => game.close_input()
+    :kill => {
+      wait(1900ms)
+      game.signal(:kill)
+    }
+  }
+
+  expect game.wait_for_exit(1s) is not none
+}
+
 // A whole sitting, which has to end well.
 pub fn play(options: Str, keys: Str) {
   game = start(options)

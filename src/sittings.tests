@@ -1,27 +1,14 @@
 // Whole sittings: the real main is started again and again on one simulated machine.
 import sim
 import server/scenarios { power_loss, set_disk_fault, wait, write_file }
-import ./machine { files, on_a_new_machine, play, press, quit, shows, start }
-
-type Exit = quit | ctrl_c | hang_up | end_of_input | kill
+import ./machine { Exit, end, files, on_a_new_machine, play, press, quit, shows, start }
 
 test "she comes back to every walk, however the game ended" with scenarios {
   exit = each(Exit.all)
   on_a_new_machine(() => {
     first = start("--seed 1")
     _ = press(first, "dddsaanddd")
-    match exit {
-      :quit => first.type_text("q")
-      :ctrl_c => first.type_text("\x03")
-      :hang_up => first.signal(:hup)
-      :end_of_input => first.close_input()
-      :kill => {
-        wait(1900ms)
-        first.signal(:kill)
-      }
-    }
-
-    expect first.wait_for_exit(1s) is not none
+    end(first, exit)
     game = start("")
     expect shows(press(game, ""), ["World 2:", "Steps 3 Seed 1 "])
     expect shows(press(game, "p"), ["World 1:", "Steps 6 ", "┅1┅ ", "¦"])

@@ -3,7 +3,7 @@ import bytes
 import server/scenarios { read_file_bytes, set_disk_fault, wait }
 import ./entry { Saved }
 import ./game { Diary, Game }
-import ./machine { coming_back, on_a_new_machine, play, press, quit, shows, start }
+import ./machine { Exit, coming_back, end, on_a_new_machine, play, press, quit, shows, start }
 
 test "a key that takes no step doesn't replace the walk that another game has saved"
     with scenarios {
@@ -89,6 +89,24 @@ test "a game doesn't take what its own failed save wrote for another game's walk
     wait(500ms)
     set_disk_fault(:ok)
     expect quit(game) == 0 and shows(coming_back(), ["The Die Gates 0/1 Steps 0 "])
+  })
+}
+
+test "ending a forgotten game doesn't change the seed or the world that she comes back to"
+    with scenarios {
+  exit = each(Exit.quit, :ctrl_c, :hang_up, :end_of_input)
+  (options, keys, last_keys, title) = each(
+    ("--seed 2", "wasd", "", "Steps 4 Seed 2 "),
+    ("--seed 2", "wasd", "d", "Steps 1 Seed 1 "),
+    ("--seed 1", "nn", "", "World 3:"),
+  )
+  on_a_new_machine(() => {
+    first = start("--seed 1")
+    wait(3s)
+    play(options, keys)
+    _ = press(first, last_keys)
+    end(first, exit)
+    expect shows(coming_back(), [title])
   })
 }
 
