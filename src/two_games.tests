@@ -188,3 +188,51 @@ test "whatever two games do, one replaces a walk that it hasn't seen just if she
     expect [1, 2].map(saved_walk) == logbook
   })
 }
+
+// Each of these leaves her at home, so what it does is the same in any world.
+table Doing  | keys: Str | is_playing: Bool {
+  walk       | "drr"     | true
+  guide      | "gr"      | true
+  go_on      | "n"       | true
+  go_back    | "p"       | true
+  visit      | "np"      | true
+  look       | " d "     | false
+  read       | "bsb"     | false
+  stay       | "b\r"     | false
+  do_nothing | "urx"     | false
+}
+
+type Visit = does(Doing) | ends(Exit, next_seed: Seed)
+type Seed = Int where 1 <= it <= 2
+type Visits = List<(Player, Visit)> where it.size <= 12
+
+test "whatever two games do, she comes back to where she last started or played" (visits: Visits)
+    with scenarios {
+  set_time_limit(120s)
+  on_a_new_machine(() => {
+    var games = [start("--seed 1"), start("--seed 2")], places = [(1, 1), (2, 1)]
+    var last_seed = 2, present_worlds = Map.of_pairs([(1, 1), (2, 1)])
+    for (player, visit) in visits {
+      edit game = games[Int(player)]
+      edit place = places[Int(player)]
+      match visit {
+        :does(doing) => {
+          game.type_text(doing.keys)
+          if doing.is_playing and not (doing is :go_back and place.1 == 1) {
+            place.1 += Int(doing is :go_on) - Int(doing is :go_back)
+            (last_seed, present_worlds[place.0]) = place
+          }
+        }
+        :ends(exit, _) => end(game, exit)
+      }
+
+      wait(500ms)
+      expect shows(coming_back(), ["World {present_worlds[last_seed]}:", "Seed {last_seed} "])
+      if visit is :ends(_, seed) {
+        (game, place, last_seed) = (start("--seed {seed}"), (seed, present_worlds[seed]), seed)
+      }
+    }
+
+    for game in games { expect quit(game) == 0 }
+  })
+}
