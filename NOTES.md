@@ -66,9 +66,7 @@ None.
   with no step taken is "not begun". The choice stops at the ends.
 - Closing the page leaves the spyglass and the guide as they were. Enter puts them away, even if the
   present world is chosen. On the page, other keys do nothing, but `q`, Ctrl-C and Ctrl-Z still work.
-- A seed is used once a game has shown it, even with no step taken. The seed last played, and the world
-  that she's in, are those of the game that saved last. A game saves as it starts, after a change and
-  as it ends.
+- A seed is used once a game has shown it, even with no step taken.
 - A new message, becoming guided and starting again each change a walk, and make it differ from another
   game's. Visiting a world or using the spyglass doesn't. A game sees another's walks and records only
   when it's next started.

@@ -61,7 +61,9 @@ most the last two seconds.
 Two games can run at once, and the better record always stays. If another game has saved a different
 walk since this one last read or saved that world, this one replaces it only once you take a step
 there, by hand or by retracing. Until then it goes on showing its own walk, unsaved. **One real step in a
-forgotten game does replace the other's walk.**
+forgotten game does replace the other's walk.** A game's seed and world become the ones last played when
+it starts, and when you change a walk or go to another world. Ending it only saves what it hadn't saved
+yet.
 
 It's the folder `pendulum` in `$XDG_STATE_HOME`, or else in `~/.local/state`. **To erase it,** quit the
 game and remove that folder. To erase one voyage, remove just its folder in there, such as `seed-42`.
@@ -133,6 +135,7 @@ src/journey.stet):
 - The next game loads every walk and record, and forgets none while it's still loading the others.
 - The mark of a new step lasts until that walk is saved, and a walk is listed as seen only if this game
   read it or tried to write it.
+- You come back to the seed and the world where you last started or played.
 - A damaged file is left alone.
 - A walk or a record that was saved before retracing skipped loops comes back as it was.
 

@@ -27,13 +27,16 @@ pub shared port Outbox = Unsaved {
   seen_in,
   mark_saved,
   put_back,
+  put_place_back,
   end_attempt,
   trouble,
 }
 
 pub type Unsaved {
   place: Place,
-  saved_place: Place? = none,
+  // Her place is saved only after she has started, changed a walk or moved to another world, since
+  // at any other time she may be playing another game.
+  is_place_due: Bool = true,
   changes: Map<WorldNumber, Change> = Map(),
   // For each world, the walk that this game last read or saved, and any that a failed save may have
   // written since.
@@ -57,7 +60,9 @@ fn place_of(journey: Journey) -> Place {
 }
 
 fn Unsaved.add(edit self, place: Place, changes: [Change]) {
-  @place = place
+  claim @is_place_due == (old @is_place_due or place != old @place or not changes.is_empty())
+
+  if place != @place or not changes.is_empty() { (@place, @is_place_due) = (place, true) }
   for change in changes {
     number = change.entry.game.number
     has_stepped = change.has_stepped or @changes.get(number)?.has_stepped == true
@@ -68,16 +73,16 @@ fn Unsaved.add(edit self, place: Place, changes: [Change]) {
 fn Unsaved.stop(edit self, damage: Trouble) { @damage = @damage else damage }
 
 fn Unsaved.is_due(self) -> Bool {
-  @damage is none
-    and (@is_saving or not @changes.is_empty() or @saved_place != @place or @failure is not none)
+  @damage is none and (@is_saving or @is_place_due or not @changes.is_empty())
 }
 
 // The changes are taken out, so that what she does while they're written is a change of its own.
-fn Unsaved.begin_attempt(edit self) -> (Place, List<Change>)? {
-  if @damage is not none { return none }
+fn Unsaved.begin_attempt(edit self) -> (Place?, List<Change>)? {
+  if not @is_due() { return none }
 
   @is_saving = true
-  (@place, replace(edit @changes, Map()).values())
+  place = if replace(edit @is_place_due, false) { @place } else { none }
+  (place, replace(edit @changes, Map()).values())
 }
 
 // A world with no file had the walk that hasn't been begun.
@@ -100,8 +105,10 @@ fn Unsaved.put_back(edit self, change: Change) {
   }
 }
 
-fn Unsaved.end_attempt(edit self, place: Place, failure: Trouble?) {
-  (@saved_place, @failure, @is_saving) = (place, failure, false)
+fn Unsaved.put_place_back(edit self) { @is_place_due = true }
+
+fn Unsaved.end_attempt(edit self, failure: Trouble?) {
+  (@failure, @is_saving) = (failure, false)
   attempted.wake_all()
 }
 
@@ -118,12 +125,12 @@ pub fn post(edit journey: Journey) {
 // Runs until it's canceled.
 pub fn keep_saving() {
   loop {
-    if Outbox.is_due() { save() }
+    save()
     if tasks.sleep(save_interval) is not :woke { return }
   }
 }
 
-// This saves her place even if she hasn't moved, as another game may have saved its own since.
+// Saves whatever hasn't been saved yet.
 pub fn finish(edit journey: Journey) {
   post(edit journey)
   as_cleanup(save)
@@ -133,8 +140,17 @@ fn save() {
   (place, changes) = Outbox.begin_attempt() else return
   failures = tasks.map(changes, max_tasks: files_at_once, save_change)
   var failure = failures.filter_map(each => each).first()
-  logbook.save_place(place) catch e { failure = Trouble { message: "{e}" } }
-  Outbox.end_attempt(place, failure)
+  if place is some(due) { failure = save_place(due) else failure }
+  Outbox.end_attempt(failure)
+}
+
+fn save_place(place: Place) -> Trouble? {
+  logbook.save_place(place) catch e {
+    Outbox.put_place_back()
+    return Trouble { message: "{e}" }
+  }
+
+  none
 }
 
 fn save_change(change: Change) -> Trouble? {

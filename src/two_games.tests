@@ -1,6 +1,6 @@
 // What's saved when one game is left open while she plays another.
 import bytes
-import server/scenarios { read_file_bytes, set_disk_fault, wait }
+import server/scenarios { read_file_bytes, set_disk_fault, wait, write_file }
 import ./entry { Saved }
 import ./game { Diary, Game }
 import ./machine { Exit, coming_back, end, on_a_new_machine, play, press, quit, shows, start }
@@ -107,6 +107,18 @@ test "ending a forgotten game doesn't change the seed or the world that she come
     _ = press(first, last_keys)
     end(first, exit)
     expect shows(coming_back(), [title])
+  })
+}
+
+test "a game that keeps trying to save a walk doesn't keep saving its place" with scenarios {
+  on_a_new_machine(() => {
+    first = start("--seed 1")
+    write_file("state/pendulum/seed-1/world-1/in-the-way", "")
+    _ = press(first, "d")
+    wait(500ms)
+    play("--seed 2", "")
+    wait(500ms)
+    expect quit(first) == 1 and shows(coming_back(), ["Seed 2 "])
   })
 }
 
