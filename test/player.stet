@@ -1,12 +1,11 @@
 // Runs the built program, PROGRAM, on a terminal of its own.
 import exec
 import net
-import settings
 import tasks
 import extra/tui
 
-pub fn start() -> exec.Child {
-  program = settings.program("PROGRAM") else panic("PROGRAM isn't set")
+pub fn start(arguments: [Text] = []) -> exec.Child {
+  program = Env.get("PROGRAM") else panic("PROGRAM isn't set")
   options = exec.Start {
     input: :terminal,
     output: :terminal,
@@ -17,7 +16,8 @@ pub fn start() -> exec.Child {
     input_permit: exec.any_input(),
   }
 
-  :started(child) = exec.start(program, options) else panic("it didn't start")
+  :started(child) =
+    exec.start(exec.any_program(program, arguments), options) else panic("it didn't start")
   child
 }
 
