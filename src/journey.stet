@@ -82,6 +82,7 @@ pub fn Journey.has_unread(self) -> Bool { not @unread.is_empty() }
 // Plays back one more of the logbook's entries.
 pub fn Journey.read_next(edit self) {
   claim identical(@game, old @game) and @keeps_every_walk_of(old self)
+  claim @unread.size == max(old @unread.size - 1, 0)
 
   if @unread.keys().first() is some(number) { @read(number) }
 }
@@ -195,6 +196,9 @@ pub fn Journey.obey(edit self, command: Command) {
   }
 
   claim if is_changed(before, @game) { is_as_good(@records.get(@game.number), Record.of(@game)) }
+
+  // Nothing is saved while a command runs, so none may play back more than one of the entries.
+  claim @unread.size >= old @unread.size - 1
 
   // Only a restart asks, and only the very next command can say yes.
   claim @is_asking
