@@ -23,6 +23,8 @@ None.
 14. Dropping a loop never changes my count of steps, my sand or my open gates.
 15. Retracing gets me home in no more presses than the steps that I've walked.
 16. Unless I've taken a step in that world, a game never saves over a walk that it hasn't seen.
+17. However long the page takes, closing the terminal loses nothing, and a kill loses at most the last
+    two seconds.
 
 ## Other rules
 - The swing is a line, with no front or back, so a half turn changes nothing.
@@ -75,6 +77,7 @@ None.
 - Every saved walk and record of the voyage is played again by the rules before it's shown or counted.
   The present world's come first, and the rest are done between keys, or when she needs them. So
   "Not saved" may come a moment after the start, and the page waits for them if it's opened at once.
+  Meanwhile the map stays, with "Reading the logbook…", and the page's keys already work.
 - One damaged file stops all of that game's saving. She keeps whatever could be read. Other seeds'
   voyages aren't affected, unless it's the file that names the last seed.
 - A save that fails is tried again, and "Not saved" goes once it works. Ctrl-C and signals print the

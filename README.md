@@ -127,6 +127,7 @@ src/journey.stet):
 - Saving a world that another game has saved keeps the better record. It replaces the other's walk with
   yours exactly if yours is marked as having a new step, or the other's is listed as seen. A walk is
   marked for saving exactly when you change it, and as having a new step exactly when you take one.
+- No command plays back more than one saved world, however long the voyage is.
 - The program changes files only by making folders and by the library's `io.update`, which replaces a
   file whole, and for one game at a time.
 
@@ -142,7 +143,8 @@ src/journey.stet):
 Tests run the whole program on a simulated machine, with two games at once, kills, power cuts and a
 full or slow disk (src/sittings.tests). Generated turns of two games are compared with a plain logbook
 (src/two_games.tests). A script walks 300 worlds in the built program, closes its
-terminal, and times the next start.
+terminal, and times the next start. Another kills it, and closes its terminal, while it's reading 3,000
+worlds for the page.
 
 **Checked each time that a world is made** (src/search.stet): home is on the surface, and the route
 that the search found is replayed by the game's own rules. It's proved that this can't be skipped, and

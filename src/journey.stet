@@ -137,12 +137,18 @@ pub fn Journey.game_in(self, number: WorldNumber) -> Game? {
   if number == @game.number { @game } else { @waiting.get(number)?.value }
 }
 
-// The worlds on the logbook's page, in order.
+// The worlds on the logbook's page, in order. She can choose among them before they've been played
+// back, so the chosen one stays even if it turns out to be impossible.
 pub fn Journey.listed_worlds(self) -> List<WorldNumber> {
   var numbers: List<WorldNumber> = [@game.number]
+  if @chosen is some(number) { numbers.push(number) }
   for number in 1..=voyage.charted_worlds { numbers.push(number) }
   for number, other in @waiting {
     if other.steps > 0 or @records.has(number) { numbers.push(number) }
+  }
+
+  for number, saved in @unread {
+    if not saved.walk.steps.is_empty() or saved.record is not none { numbers.push(number) }
   }
 
   numbers.sort()
@@ -230,7 +236,7 @@ pub fn Journey.obey(edit self, command: Command) {
     :travel(change) => @travel(change)
     :restart if has_walk_to_lose(@game) and not was_asking => @is_asking = true
     :restart => @game.restart()
-    :toggle_page => @toggle_page()
+    :toggle_page => @chosen = if @chosen is none { @game.number } else { none }
     :choose(change) => @choose(change)
     :carry_on => {}
   }
@@ -248,18 +254,6 @@ fn Journey.keep_record(edit self) {
   if records.better(@records.get(@game.number), Record.of(@game)) is some(record) {
     @records[@game.number] = record
   }
-}
-
-fn Journey.toggle_page(edit self) {
-  claim identical(@game, old @game) and @keeps_every_walk_of(old self)
-
-  while @has_unread() {
-    invariant identical(@game, old @game) and @keeps_every_walk_of(old self)
-
-    @read_next()
-  }
-
-  @chosen = if @chosen is none { @game.number } else { none }
 }
 
 fn Journey.choose(edit self, change: Int) {

@@ -26,7 +26,7 @@ fn entries(walks: [(WorldNumber, Str)]) -> Map<WorldNumber, Frozen<Saved>> {
 test "a saved walk is played back when she needs it, and no sooner" {
   var journey = Journey.resume(1, 2, entries([(1, "ULUURRRD"), (2, "RRR")]))
   expect journey.game.steps == 3 and journey.has_unread()
-  journey.obey(each(Command.travel(-1), :toggle_page))
+  if each(true, false) { journey.obey(:travel(-1)) } else { journey.read_next() }
   expect journey.game_in(1)?.steps == 8 and journey.total_stars() == 3 and not journey.has_unread()
   expect journey.take_changes().is_empty() and journey.impossible is none
 }

@@ -1,4 +1,5 @@
 // What the screen shows, and what each key does.
+import tasks
 import extra/term_ui as ui
 import extra/tui { Key, Mods, Run, Style }
 import ./game { Game }
@@ -16,6 +17,10 @@ const beat = 600ms
 
 // The logbook's entries are played back one at a time, so that a key never waits for more than one.
 const read_interval = 1ms
+
+// While the page waits for them, they're played back for this long between frames, as a frame after
+// each would make it twice as slow.
+const read_time_for_page = 100ms
 
 // The guide shows only the next few steps, so as not to give the whole world away.
 const guide_steps = 6
@@ -70,7 +75,7 @@ const page_keys: [(Str, Str); 4] = [
 pub fn show(edit journey: Journey, is_saved: Bool = true) {
   ui.column(height: :fill, style: Style { color: palette.stone, background: palette.sky }, () => {
     title_bar(journey.game, is_saved)
-    if journey.chosen is some(chosen) {
+    if journey.chosen is some(chosen) and not journey.has_unread() {
       page.show(journey, chosen)
       key_line(page_keys, gap: 3)
     } else {
@@ -80,7 +85,19 @@ pub fn show(edit journey: Journey, is_saved: Bool = true) {
   })
 
   handle_keys(edit journey)
-  if journey.has_unread() and ui.every("read", read_interval) { journey.read_next() }
+  if journey.has_unread() and ui.every("read", read_interval) { read_on(edit journey) }
+}
+
+fn read_on(edit journey: Journey) {
+  began = Clock.monotonic()
+  journey.read_next()
+  while journey.chosen is not none
+      and journey.has_unread()
+      and Clock.monotonic() - began < read_time_for_page {
+    // This lets her walk be saved meanwhile, and is false once a signal is ending the game.
+    if not tasks.yield_now() { return }
+    journey.read_next()
+  }
 }
 
 fn show_world(journey: Journey) {
@@ -157,6 +174,8 @@ fn message(journey: Journey) -> Text {
   if journey.is_asking {
     return "Press r again to start this world afresh. Any other key carries on."
   }
+
+  if journey.chosen is not none { return "Reading the logbook…" }
 
   game = journey.game
   if game.spyglass is not none {

@@ -1,6 +1,8 @@
 // A Session runs the view with no terminal.
+import ./game { Diary }
 import ./model
-import ./samples { kinds_of_world }
+import ./entry { Saved }
+import ./samples { diary_of, kinds_of_world }
 
 fn render(edit session: ui.Session, edit journey: Journey) -> Text {
   session.render((edit provider) => with ui.View = edit provider { show(edit journey) }).text()
@@ -476,6 +478,39 @@ test "a later world is listed if she's in it, or it has a step or a record" {
   expect walked == "10 Uncharted 0 of 3 gates, 1 step" and says(screen, "1 star in all")
   expect started_again.starts_with("12 Uncharted not begun ★☆☆ in ")
   expect present == "> {Int.max_value()} Uncharted not begun"
+}
+
+// She's in world 9. Of the later ones, 10 has no step, 11 is impossible and 12 has a step.
+fn unread_voyage() -> Journey {
+  step = Diary { steps: [:walk(Game.new(1, 12).stage.offer.tour[0])] }
+  walks = [(1, diary_of("ULUURRRD")), (10, Diary {}), (11, Diary { steps: [:retrace] }), (12, step)]
+  Journey.resume(1, 9, Map.of(walks, ((number, walk)) => {
+    (WorldNumber(number), Frozen.of(Saved { walk, record: none }))
+  }))
+}
+
+test "the page appears once every walk has been played back, and keeps what she chose meanwhile" {
+  (keys, chosen) = each(("b", "> 9 "), ("bs", "> 11 Uncharted not begun"), ("bss", "> 12 "))
+  var journey = unread_voyage(), session = ui.Session.new((80, 24))
+  session.send_keys(keys)
+  waiting = render(edit session, edit journey)
+  expect says(waiting, "Reading the logbook") and not says(waiting, "in all")
+
+  while journey.has_unread() {
+    session.advance(read_interval)
+    _ = render(edit session, edit journey)
+  }
+
+  screen = render(edit session, edit journey)
+  expect says(screen, "3 stars in all") and chosen_row(screen).starts_with(chosen)
+}
+
+test "keys don't wait for the page" {
+  (keys, title) = each(("bb", "World 9:"), ("bss\r", "World 12:"))
+  var journey = unread_voyage(), session = ui.Session.new((80, 24))
+  session.send_keys(keys)
+  screen = render(edit session, edit journey)
+  expect says(screen, title) and not says(screen, "Reading") and journey.has_unread()
 }
 
 test "the page scrolls to keep the choice in sight" {
