@@ -56,6 +56,54 @@ test "an unused seed is found even if the one that's drawn is taken, and is the 
   expect resume(:unused, none) == (Journey(Game.new(random_seeds + 1, 1)), none)
 }
 
+// As text, 10 comes before 9.
+type SomeSeed = u32 where 8 <= it <= 11
+type WorldCount = Int where 0 <= it <= 3
+type LastSeedFile = sound | missing | cut_short | folder
+
+test "she comes back to the last seed, or else the largest voyage, and only with none to a new one" (
+  voyages: Map<SomeSeed, WorldCount>,
+  last_seed: LastSeedFile,
+) {
+  run_as_written()
+  var last: u32? = none, largest: (u32, Int)? = none
+  for seed, worlds in voyages {
+    save_place(Place { seed, world: 1 })
+    for number in 1..=worlds {
+      Fs.files["state/pendulum/seed-{seed}/world-{number + 1}"] =
+        sealed(Saved { walk: Diary {}, record: none })
+    }
+
+    last = seed
+    if largest is some((best, most)) and (most > worlds or (most == worlds and best < seed)) {
+      continue
+    }
+
+    largest = (seed, worlds)
+  }
+
+  // None of these is a voyage or a walk.
+  for stray in ["seed-3", "seed-04/world-1", "seed-x/world-1", "seed-4294967296/world-1"] {
+    Fs.files["state/pendulum/{stray}"] = []
+  }
+
+  if last is some(seed) {
+    for stray in ["world-02", "world-+2", "world-0", "world-2.bak"] {
+      Fs.files["state/pendulum/seed-{seed}/{stray}"] = []
+    }
+  }
+
+  file = "state/pendulum/last-seed"
+  if last_seed is not :sound { _ = Fs.files.swap_remove(file) }
+  if last_seed is :cut_short { Fs.files[file] = [1, 2, 3] }
+  if last_seed is :folder { Fs.folders[file] = true }
+
+  if voyages.is_empty() { Random.below.answer_next(77) }
+  (journey, trouble) = resume(:last, none)
+  expect journey.game.seed == ((if last_seed is :sound { last } else { largest?.0 }) else 77)
+  expect (trouble is none) == (last_seed is :sound | :missing)
+}
+
 test "a file with any byte changed or its end cut off is refused, and isn't saved over" {
   _ = save_walk(1, "RRR")
   file = each(first_world, "state/pendulum/seed-1/present-world", "state/pendulum/last-seed")
