@@ -80,5 +80,9 @@ None.
   Meanwhile the map stays, with "Reading the logbook…", and the page's keys already work.
 - One damaged file stops all of that game's saving. She keeps whatever could be read. Other seeds'
   voyages aren't affected, unless it's the file that names the last seed.
+- When the last seed is lost, every used seed is a voyage, even with no walk, and every world's file
+  counts as a walk, even if it's damaged or has no step. `--world` alone finds the voyage in the same
+  way. If a voyage's folder can't be listed then, the game names it and saves nothing.
+- If the last seed is known but its voyage has been erased, that seed begins again.
 - A save that fails is tried again, and "Not saved" goes once it works. Ctrl-C and signals print the
   reason too, but keep their usual exit codes.

@@ -75,6 +75,10 @@ exits with 1. A save that fails, as on a full disk, is tried again. A file that 
 an impossible walk or record, is left untouched, and that game saves nothing more. Remove the file
 that it names, and the next game saves again, with the rest of the voyage intact.
 
+If the file that names the last seed is missing or can't be read, a game with no options resumes the
+voyage that has walks saved in the most worlds, and among those the lowest seed. It picks a seed only if
+there's no voyage.
+
 ## What's proved, and what's tested
 
 The proofs say what each command does, such as a step or a restart, if it doesn't crash or hang.
@@ -136,7 +140,8 @@ src/journey.stet):
 - The next game loads every walk and record, and forgets none while it's still loading the others.
 - The mark of a new step lasts until that walk is saved, and a walk is listed as seen only if this game
   read it or tried to write it.
-- You come back to the seed and the world where you last started or played.
+- You come back to the seed and the world where you last started or played, or to the largest voyage if
+  the last seed is lost.
 - A damaged file is left alone.
 - A walk or a record that was saved before retracing skipped loops comes back as it was.
 

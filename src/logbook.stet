@@ -54,7 +54,7 @@ pub fn resume(voyage: Voyage, world: WorldNumber?) -> (Journey, Trouble?) {
   last = noting(edit troubles, () => read<LastSeed>(last_seed_file()))
   seed = match voyage {
     :with_seed(given) => given
-    :last => last?.seed else unused_seed()
+    :last => last?.seed else largest_voyage(edit troubles) else unused_seed()
     :unused => unused_seed()
   }
 
@@ -79,6 +79,21 @@ fn noting<T: Owned>(
   }
 }
 
+// The seed of the voyage that has walks saved in the most worlds, and among those the lowest.
+fn largest_voyage(edit troubles: List<Trouble>) -> u32? {
+  var voyages = List<(u32, Int)>()
+  for number in try noting(edit troubles, () => numbered_names(folder(), "seed-")) {
+    seed = u32.of(number) else continue
+    worlds = noting(edit troubles, () => {
+      saved_worlds(seed) catch io.Error { reason: :not_folder, .. } { none }
+    }) else continue
+
+    voyages.push((seed, worlds.size))
+  }
+
+  voyages.min_by(((seed, worlds)) => (-worlds, seed))?.0
+}
+
 fn unused_seed() -> u32 {
   var seed = u32(Random.below(random_seeds))
 
@@ -89,8 +104,17 @@ fn unused_seed() -> u32 {
 
 // Returns none if the voyage hasn't been begun.
 fn saved_worlds(seed: u32) -> List<WorldNumber>? {
-  names = io.list_names(voyage_folder(seed)) catch io.Error { reason: :missing, .. } { return none }
-  names.filter_map(name => WorldNumber.of(try (try name.strip_prefix("world-")).to_int()))
+  (try numbered_names(voyage_folder(seed), "world-")).filter_map(number => WorldNumber.of(number))
+}
+
+// The numbers in names such as "world-5", but not "world-05". Returns none if the folder is
+// missing.
+fn numbered_names(parent: Path, prefix: Str) -> List<Int>? {
+  names = io.list_names(parent) catch io.Error { reason: :missing, .. } { return none }
+  names.filter_map(name => {
+    number = try (try name.strip_prefix(prefix)).to_int()
+    if name == "{prefix}{number}" { number } else { none }
+  })
 }
 
 // Returns none if the file is missing.
