@@ -1,5 +1,5 @@
 // What happens when one of the logbook's files is damaged or lost.
-import server/scenarios { remove_file, write_file }
+import server/scenarios { HostProcess, remove_file, wait, write_file }
 import ./machine { coming_back, files, on_a_new_machine, play, press, quit, shows, start }
 
 const last_seed = "state/pendulum/last-seed"
@@ -36,5 +36,46 @@ test "if the last seed is missing, the lowest seed settles a tie, and --new stil
     screen = press(game, "")
     expect shows(screen, [if is_new { "Steps 0 " } else { "Steps 2 " }]) and quit(game) == 0
     expect shows(screen, ["Seed 1 "]) != is_new and not shows(screen, ["Seed 5 "])
+  })
+}
+
+// Waits for "Not saved", and returns the files as they were at that moment.
+fn files_at_warning(game: HostProcess) -> Map<Text, List<u8>>? {
+  for _ in 0..2000 {
+    if game.terminal_output().contains("Not saved") { return files() }
+    wait(1ms)
+  }
+
+  none
+}
+
+test "damage that's found during a game stops its saving" with scenarios {
+  file = "state/pendulum/{each("seed-1/world-1", "seed-1/present-world", "last-seed")}"
+  on_a_new_machine(() => {
+    game = start("--seed 1")
+    _ = press(game, "dd")
+    wait(3s)
+    cut_short(file)
+    game.type_text("w")
+    before = files_at_warning(game)
+    _ = press(game, "nwasd")
+    expect quit(game) == 1 and files() == before
+    expect game.terminal_output().contains("{file}: it's damaged")
+
+    remove_file(file)
+    steps = if file.ends_with("world-1") { 0 } else { 3 }
+    expect shows(coming_back(), ["World 1:", "Steps {steps} "])
+    expect shows(coming_back("n"), ["World 2:", "Steps 0 "])
+  })
+}
+
+test "an impossible walk in the world where she starts stops even the first save" with scenarios {
+  on_a_new_machine(() => {
+    play("--seed 1", "wawwddds")
+    write_file("state/pendulum/seed-1/world-2", files()["state/pendulum/seed-1/world-1"])
+    before = files()
+
+    game = start("--world 2")
+    expect shows(press(game, ""), ["Not saved"]) and quit(game) == 1 and files() == before
   })
 }
