@@ -1,6 +1,14 @@
 // What happens when one of the logbook's files is damaged or lost.
-import server/scenarios { HostProcess, remove_file, wait, write_file }
-import ./machine { coming_back, files, on_a_new_machine, play, press, quit, shows, start }
+import bytes
+import crc
+import server/scenarios {
+  HostProcess, remove_file, set_disk_fault, start_command, wait, write_file,
+}
+import ./entry { Saved }
+import ./game { Diary }
+import ./machine {
+  Exit, coming_back, end, files, on_a_new_machine, play, press, quit, shows, start,
+}
 
 const last_seed = "state/pendulum/last-seed"
 
@@ -77,5 +85,74 @@ test "an impossible walk in the world where she starts stops even the first save
 
     game = start("--world 2")
     expect shows(press(game, ""), ["Not saved"]) and quit(game) == 1 and files() == before
+  })
+}
+
+table Victim    | file: Str              | world: Int? {
+  last_seed     | "last-seed"            | none
+  present_world | "seed-1/present-world" | none
+  first_world   | "seed-1/world-1"       | 1
+  second_world  | "seed-1/world-2"       | 2
+}
+
+data Mishap {
+  victim: Victim,
+  // In a world's file, it's an impossible walk with a sound checksum.
+  is_impossible: Bool,
+  is_before_the_start: Bool,
+  is_disk_slow: Bool,
+}
+
+type Key = step | retrace | guide | next | previous | page
+type Keys = List<Key> where it.size <= 8
+
+table typed(key: Key) -> Str {
+  :step     => "d"
+  :retrace  => "u"
+  :guide    => "g"
+  :next     => "n"
+  :previous => "p"
+  :page     => "bb"
+}
+
+fn spoil(file: Str, mishap: Mishap) {
+  if not mishap.is_impossible or mishap.victim.world is none { return cut_short(file) }
+
+  body = bytes.encode(Saved { walk: Diary { steps: [:retrace] }, record: none })
+  write_file(file, concat([crc.crc32(0, body).be_bytes(), body]))
+}
+
+test "whatever is damaged and whenever it's found, nothing is written once the game has said so" (
+  mishap: Mishap,
+  earlier: Keys,
+  later: Keys,
+  exit: Exit,
+) with scenarios {
+  set_time_limit(120s)
+  file = "state/pendulum/{mishap.victim.file}"
+  on_a_new_machine(() => {
+    play("--seed 1", "ddndd")
+    if mishap.is_before_the_start { spoil(file, mishap) }
+    if mishap.is_disk_slow { set_disk_fault(:slow(20ms), optional: true) }
+    game = start_command("--seed 1 --world 1", has_terminal: true)
+    if not mishap.is_before_the_start {
+      wait(1s)
+      spoil(file, mishap)
+    }
+
+    // She changes both walks in the end, so the damage has to be found.
+    spoiled = files()[file]
+    game.type_text(earlier.map(typed).join("") + "p".repeat(earlier.size) + "drrndrr")
+    before = files_at_warning(game)
+    expect before?.get(file) == spoiled
+
+    // It has stopped for good, even if she does as it will say.
+    remove_file(file)
+    rest = files()
+    for key in later { _ = press(game, typed(key)) }
+    expect shows(press(game, ""), ["Not saved"])
+    end(game, exit)
+    expect files() == rest
+    expect exit is :kill or game.terminal_output().contains("not saved: {file}: it")
   })
 }
