@@ -25,6 +25,7 @@ None.
 16. Unless I've taken a step in that world, a game never saves over a walk that it hasn't seen.
 17. However long the page takes, closing the terminal loses nothing, and a kill loses at most the last
     two seconds.
+18. Once a game has said that it found damage, it writes nothing more.
 
 ## Other rules
 - The swing is a line, with no front or back, so a half turn changes nothing.
@@ -80,6 +81,8 @@ None.
   Meanwhile the map stays, with "Reading the logbook…", and the page's keys already work.
 - One damaged file stops all of that game's saving. She keeps whatever could be read. Other seeds'
   voyages aren't affected, unless it's the file that names the last seed.
+- A file that's damaged during a game is found when the game next saves it. Writes that are under way
+  then are finished first, and "Not saved" comes after them. Removing the file doesn't help that game.
 - When the last seed is lost, every used seed is a voyage, even with no walk, and every world's file
   counts as a walk, even if it's damaged or has no step. `--world` alone finds the voyage in the same
   way. If a voyage's folder can't be listed then, the game names it and saves nothing.

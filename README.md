@@ -71,9 +71,10 @@ game and remove that folder. To erase one voyage, remove just its folder in ther
     rm -r "${XDG_STATE_HOME:-$HOME/.local/state}/pendulum"
 
 If the title bar says "Not saved", you can play on, and quitting prints the reason and the place and
-exits with 1. A save that fails, as on a full disk, is tried again. A file that can't be read, or has
-an impossible walk or record, is left untouched, and that game saves nothing more. Remove the file
-that it names, and the next game saves again, with the rest of the voyage intact.
+exits with 1. A save that fails, as on a full disk, is tried again. A file that's damaged or has an
+impossible walk or record, whenever that's found, is left untouched, and that game saves nothing more.
+The same goes for one that can't be read at the start. Remove the file that it names, and the next game
+saves again, with the rest of the voyage intact.
 
 If the file that names the last seed is missing or can't be read, a game with no options resumes the
 voyage that has walks saved in the most worlds, and among those the lowest seed. It picks a seed only if
@@ -142,12 +143,12 @@ src/journey.stet):
   read it or tried to write it.
 - You come back to the seed and the world where you last started or played, or to the largest voyage if
   the last seed is lost.
-- A damaged file is left alone.
+- A damaged file is left alone, and nothing is written once the game has said that it found one.
 - A walk or a record that was saved before retracing skipped loops comes back as it was.
 
 Tests run the whole program on a simulated machine, with two games at once, kills, power cuts and a
 full or slow disk (src/sittings.tests). Generated turns of two games are compared with a plain logbook
-(src/two_games.tests). A script walks 300 worlds in the built program, closes its
+(src/two_games.tests), and generated damage is done before and during a game (src/damage.tests). A script walks 300 worlds in the built program, closes its
 terminal, and times the next start. Another kills it, and closes its terminal, while it's reading 3,000
 worlds for the page.
 

@@ -1,5 +1,7 @@
 // Saves the journey in a task beside the screen's, so that no key waits for the disk.
+import io
 import screen_io { ScreenIo }
+import settings
 import tasks
 import ./entry { Change }
 import ./game { Diary }
@@ -22,6 +24,7 @@ pub const attempted = tasks.Notify.new()
 pub shared port Outbox = Unsaved {
   add,
   stop,
+  is_stopped,
   is_due,
   begin_attempt,
   seen_in,
@@ -47,16 +50,24 @@ pub type Unsaved {
   // Why the last attempt failed. There will be another.
   failure: Trouble? = none,
 }
+  // Once damage can be reported, no attempt to save is ever begun again.
+  claim every method {
+    if old @damage is not none and not old @is_saving { @damage == old @damage and not @is_saving }
+  }
 
 // The journey is as it was read from the logbook.
 pub fn Unsaved.new(journey: Journey, damage: Trouble?) -> Unsaved {
   var seen = Map<WorldNumber, List<Diary>>()
   for number, walk in journey.walks() { seen[number] = [walk] }
-  Unsaved { place: place_of(journey), seen, damage }
+  Unsaved { place: place_of(journey), seen, damage: damage else damage_in(journey) }
 }
 
 fn place_of(journey: Journey) -> Place {
   Place { seed: journey.game.seed, world: journey.game.number }
+}
+
+fn damage_in(journey: Journey) -> Trouble? {
+  logbook.impossible(journey.game.seed, try journey.impossible)
 }
 
 fn Unsaved.add(edit self, place: Place, changes: [Change]) {
@@ -72,8 +83,10 @@ fn Unsaved.add(edit self, place: Place, changes: [Change]) {
 
 fn Unsaved.stop(edit self, damage: Trouble) { @damage = @damage else damage }
 
+fn Unsaved.is_stopped(self) -> Bool { @damage is not none }
+
 fn Unsaved.is_due(self) -> Bool {
-  @damage is none and (@is_saving or @is_place_due or not @changes.is_empty())
+  @is_saving or (not @is_stopped() and (@is_place_due or not @changes.is_empty()))
 }
 
 // The changes are taken out, so that what she does while they're written is a change of its own.
@@ -112,14 +125,15 @@ fn Unsaved.end_attempt(edit self, failure: Trouble?) {
   attempted.wake_all()
 }
 
-fn Unsaved.trouble(self) -> Trouble? { @damage else @failure }
+// Damage isn't reported until the writes that were under way have ended, so that none comes after.
+fn Unsaved.trouble(self) -> Trouble? {
+  if @is_saving { @failure } else { @damage else @failure }
+}
 
 // Hands over what has changed, to be saved soon.
 pub fn post(edit journey: Journey) {
   Outbox.add(place_of(journey), journey.take_changes())
-  if journey.impossible is some(number) {
-    Outbox.stop(logbook.impossible(journey.game.seed, number))
-  }
+  if damage_in(journey) is some(damage) { Outbox.stop(damage) }
 }
 
 // Runs until it's canceled.
@@ -145,21 +159,30 @@ fn save() {
 }
 
 fn save_place(place: Place) -> Trouble? {
-  logbook.save_place(place) catch e {
-    Outbox.put_place_back()
-    return Trouble { message: "{e}" }
-  }
-
-  none
+  failure = write(() => logbook.save_place(place))
+  if failure is not none { Outbox.put_place_back() }
+  failure
 }
 
 fn save_change(change: Change) -> Trouble? {
-  has_her_walk = logbook.save_change(change, Outbox.seen_in(change.entry.game.number)) catch e {
-    Outbox.put_back(change)
-    return Trouble { message: "{e}" }
+  seen = Outbox.seen_in(change.entry.game.number)
+  failure = write(() => if logbook.save_change(change, seen) { Outbox.mark_saved(change) })
+  if failure is not none { Outbox.put_back(change) }
+  failure
+}
+
+// Returns a failure that's worth trying again. Damage isn't one, and stops this and every later
+// write.
+fn write(work: fn() fails Trouble | io.Error | settings.Invalid) -> Trouble? {
+  if Outbox.is_stopped() { return none }
+
+  work() catch e {
+    match e {
+      Trouble(damage) => Outbox.stop(damage)
+      else => return Trouble { message: "{e}" }
+    }
   }
 
-  if has_her_walk { Outbox.mark_saved(change) }
   none
 }
 

@@ -21,7 +21,8 @@ const random_seeds = 100_000
 // How long to wait for another game that's saving the same file.
 const wait_for_turn = 1s
 
-// Why the logbook can't be read or written, and where.
+// Why the logbook can't be read or written, and where. A save fails with this only for a file
+// that's damaged or impossible.
 pub data Trouble { message: Text }
 
 pub data Place { seed: u32, world: WorldNumber }
