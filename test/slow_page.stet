@@ -41,16 +41,16 @@ fn watch(terminal: net.Conn, time: Duration) {
   })
 }
 
-// Each key is typed a tenth of a second after the one before.
-fn interrupt(keys: [Str], ending: Ending, steps_before: Int) {
+// The bursts of keys are typed a tenth of a second apart.
+fn interrupt(bursts: [Str], ending: Ending, after: Duration, steps_before: Int) {
   child = come_back(steps_before)
   terminal = Exec.stream(child, :input) else panic("it has no terminal")
-  for key in keys {
-    terminal.add(key.bytes)
-    watch(terminal, 100ms)
+  for at, keys in bursts {
+    if at > 0 { watch(terminal, 100ms) }
+    terminal.add(keys.bytes)
   }
 
-  watch(terminal, if ending is :kill { 2900ms } else { 900ms })
+  watch(terminal, after)
   if ending is :kill { _ = Exec.signal(child, :kill, false) } else { Net.close(terminal) }
   _ = exec.wait_for_end(child)
 
@@ -60,9 +60,12 @@ fn interrupt(keys: [Str], ending: Ending, steps_before: Int) {
 
 fn main() {
   fill_the_logbook(worlds: 3000)
-  interrupt(["d", "b"], :kill, steps_before: 3)
-  interrupt(["u", "b"], :close, steps_before: 4)
+  interrupt(["d", "b"], :kill, after: 3s, steps_before: 3)
+  interrupt(["u", "b"], :close, after: 1s, steps_before: 4)
 
   // Nor may a step that's typed behind the page have to wait for it.
-  interrupt(["b", "b", "d"], :close, steps_before: 5)
+  interrupt(["b", "b", "d"], :close, after: 1s, steps_before: 5)
+
+  // Nor may one be lost to keys behind it that take longer than the game is given to stop.
+  interrupt(["u" + "n".repeat(4000)], :close, after: 100ms, steps_before: 6)
 }
