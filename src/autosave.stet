@@ -140,8 +140,12 @@ pub fn post(edit journey: Journey) {
 pub fn keep_saving() {
   loop {
     save()
-    if tasks.sleep(save_interval) is not :woke { return }
+    if tasks.sleep(save_interval) is not :woke { break }
   }
+
+  // After a signal, keys that were typed ahead may keep the screen's task from ever getting to
+  // `finish`.
+  as_cleanup(save)
 }
 
 // Saves whatever hasn't been saved yet.
