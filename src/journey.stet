@@ -212,7 +212,7 @@ pub fn Journey.obey(edit self, command: Command) {
       and not old @is_asking
       and before.steps >= 1
       and not before.is_finished())
-  claim if @is_asking or command is :carry_on { identical(@game, before) }
+  claim if @is_asking or command is :carry_on | :toggle_page { identical(@game, before) }
   claim if command is :restart and not @is_asking {
     @game.state == @game.world().start() and @game.steps == 0
   }

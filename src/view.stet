@@ -15,7 +15,8 @@ import ./palette
 // How long the pendulum takes to swing from one side to the other.
 const beat = 600ms
 
-// The logbook's entries are played back one at a time, so that a key never waits for more than one.
+// The logbook's entries are played back one at a time, so that a step never waits for more than
+// one.
 const read_interval = 1ms
 
 // While the page waits for them, they're played back for this long between frames, as a frame after

@@ -1,5 +1,5 @@
 // Takes a step in the built program and opens the page of a very long voyage. The game is then
-// killed, or its terminal is closed, while the page is still being read. The step has to be saved.
+// killed, or its terminal is closed, while it's still busy. The step has to be saved.
 import exec
 import io
 import net
