@@ -148,9 +148,9 @@ src/journey.stet):
 
 Tests run the whole program on a simulated machine, with two games at once, kills, power cuts and a
 full or slow disk (src/sittings.tests). Generated turns of two games are compared with a plain logbook
-(src/two_games.tests), and generated damage is done before and during a game (src/damage.tests). A script walks 300 worlds in the built program, closes its
-terminal, and times the next start. Another kills it, and closes its terminal, while it's reading 3,000
-worlds for the page.
+(src/two_games.tests), and generated damage is done before and during a game (src/damage.tests). A
+script walks 300 worlds in the built program, closes its terminal, and times the next start. Another
+kills it, and closes its terminal, while it's reading 3,000 worlds for the page.
 
 **Checked each time that a world is made** (src/search.stet): home is on the surface, and the route
 that the search found is replayed by the game's own rules. It's proved that this can't be skipped, and
