@@ -74,7 +74,9 @@ If the title bar says "Not saved", you can play on, and quitting prints the reas
 exits with 1. A save that fails, as on a full disk, is tried again. A file that's damaged or has an
 impossible walk or record, whenever that's found, is left untouched, and that game saves nothing more.
 The same goes for one that can't be read at the start. Remove the file that it names, and the next game
-saves again, with the rest of the voyage intact.
+saves again, with the rest of the voyage intact. **Before you remove a file, make sure that you're running
+the newest version that you've played.** An older version takes a newer one's sound files for damaged, and
+removing them would lose those walks and records.
 
 If the file that names the last seed is missing or can't be read, a game with no options resumes the
 voyage that has walks saved in the most worlds, and among those the lowest seed. It picks a seed only if
