@@ -1,19 +1,10 @@
-// A Session runs the view with no terminal.
 import ./game { Diary }
 import ./model
 import ./entry { Saved }
 import ./samples { diary_of, kinds_of_world }
-
-fn render(edit session: ui.Session, edit journey: Journey) -> Text {
-  session.render((edit provider) => with ui.View = edit provider { show(edit journey) }).text()
-}
-
-// Returns the text on the screen after these keys are typed in the first world.
-fn screen_after(keys: Str, columns: Size = 70) -> Text {
-  // At 70 columns there's no legend, whose marks could be taken for the map's.
-  var journey = Journey(Game.new(1, 1)), session = ui.Session.new((columns, 24))
-  session.send_keys(keys)
-  render(edit session, edit journey)
+import ./screens {
+  Display, display_after, first_world, game_after, map_shows, question, says, screen_after,
+  single_spaced,
 }
 
 // The keys that finish the first world, given those for up, down, left and right.
@@ -25,8 +16,7 @@ const letters = ["w", "s", "a", "d"]
 
 test "the arrows and both sets of letters can finish a world" {
   keys = winning_keys(each(letters, ["k", "j", "h", "l"], ["\x1b[A", "\x1b[B", "\x1b[D", "\x1b[C"]))
-  words = screen_after(keys).words().list().join(" ")
-  expect words.contains("The clock begins to tick. That took 8 steps")
+  expect says(screen_after(keys), "The clock begins to tick. That took 8 steps")
 }
 
 test "Enter goes on only from a finished world, and n and p at any time" {
@@ -40,10 +30,10 @@ test "r starts the same world again" {
 }
 
 test "the pendulum swings by itself" {
-  var journey = Journey(Game.new(1, 1)), session = ui.Session.new((70, 24))
-  expect render(edit session, edit journey).contains("●@─")
-  session.advance(beat)
-  expect render(edit session, edit journey).contains("─@●")
+  var display = first_world()
+  expect display.text().contains("●@─")
+  display.session.advance(beat)
+  expect display.text().contains("─@●")
 }
 
 test "a loop around a corner brings her back across her own sand" {
@@ -100,13 +90,13 @@ test "the spyglass is free, and so is the guide after the finish" {
 
 test "the screen can be drawn at any size, and has a side panel when there's room" {
   size = (each(0, 1, 20, 72, 300), each(0, 1, 5, 12, 13, 100))
-  var journey = Journey(Game.new(1, 8)), session = ui.Session.new(size)
-  screen = render(edit session, edit journey)
+  var display = Display(Journey(Game.new(1, 8)), size)
+  screen = display.text()
   expect screen.contains("narrow passages") == (size.0 >= 72 and size.1 >= 12)
 }
 
 test "u walks back through the gates and passages of a largest world, all the way home" {
-  var game = Game.new(1, 18), session = ui.Session.new((70, 24))
+  var game = Game.new(1, 18)
   (tour, home) = (copy game.stage.offer.tour, game.state.pose)
   var way_home = List<model.Walker>()
   for move in tour[..tour.size - 1] {
@@ -118,22 +108,21 @@ test "u walks back through the gates and passages of a largest world, all the wa
   barriers = game.path.filter_map(stride => game.world().barrier(stride.from, stride.move))
   expect barriers.has(:narrow) and barriers.has(:gate(2))
 
-  var journey = Journey(game)
-  session.send_keys("u".repeat(tour.size))
+  var display = Display(Journey(game))
   steps = tour.size - 1 + way_home.size
-  expect render(edit session, edit journey).contains("Gates 4/4  Steps {steps} ")
-  expect journey.game.state.pose == home
+  expect display.press("u".repeat(tour.size)).contains("Gates 4/4  Steps {steps} ")
+  expect display.journey.game.state.pose == home
 }
 
 test "it says that there's no shorter way only if she took a shortest one" {
   (detour, verdict) =
     each(("", "and there's no shorter way"), ("du", "and the shortest way takes 8"))
-  expect screen_after("{detour}{winning_keys(letters)}").words().list().join(" ").contains(verdict)
+  expect says(screen_after("{detour}{winning_keys(letters)}"), verdict)
 }
 
 test "once she has turned, the first world's advice doesn't just send her around again" {
   screen = screen_after("dddsaa")
-  expect screen.lines()[1..21].any(line => line.contains("┅1┅"))
+  expect map_shows(screen, "┅1┅")
   expect screen.lines()[21..23].any(line => line.contains("┅1┅"))
 }
 
@@ -148,19 +137,17 @@ test "a message that shows some pegs shows them as the map does" (
     var game = Game.new(seed, number)
     tour = copy game.stage.offer.tour
     for move in tour.first_items(head_start % tour.size) + moves { game.steer(move) }
-    var journey = Journey(game), session = ui.Session.new((70, 24))
-    (screen, said) = (render(edit session, edit journey), message(journey))
+    var display = Display(Journey(game))
+    (screen, said) = (display.text(), message(display.journey))
     for row in 1..=game.world().pegs.size {
       looks = ["┅{row}┅", "┇{row}┇"]
       if not looks.any(look => said.contains(look)) { continue }
       for look in looks {
-        if screen.lines()[1..21].any(line => line.contains(look)) { expect said.contains(look) }
+        if map_shows(screen, look) { expect said.contains(look) }
       }
     }
   }
 }
-
-fn says(screen: Str, words: Str) -> Bool { screen.words().list().join(" ").contains(words) }
 
 test "she comes back to a world as she left it, and can finish it" {
   left = screen_after("dddsaass")
@@ -173,11 +160,11 @@ test "she comes back to a world as she left it, and can finish it" {
 test "she can retrace all the way home after a walk in another world, which is kept too" {
   back = screen_after("dddsaandddp")
   expect says(back, "World 1: The Die Gates 0/1 Steps 6")
-  expect back.lines()[1..21].any(line => line.contains("┅1┅"))
+  expect map_shows(back, "┅1┅")
 
   home = screen_after("dddsaandddpuuuuuu")
   expect says(home, "Steps 12") and home == screen_after("dddsaauuuuuu")
-  expect home.lines()[1..21].any(line => line.contains("┇1┇"))
+  expect map_shows(home, "┇1┇")
   expect says(screen_after("dddsaandddpuuuuuun"), "World 2: The Knot Garden Gates 0/1 Steps 3")
 }
 
@@ -210,7 +197,7 @@ test "the finish says what it earned and what the record is, which a restart kee
 }
 
 test "the message fits 80 by 24 even after a very long walk" {
-  var game = Game.new(1, 18), session = ui.Session.new((80, 24))
+  var game = Game.new(1, 18)
   tour = copy game.stage.offer.tour
   for _ in 0..50_000 {
     game.steer(tour[0])
@@ -218,21 +205,14 @@ test "the message fits 80 by 24 even after a very long walk" {
   }
 
   for move in tour { game.steer(move) }
-  var journey = Journey(game)
-  expect says(render(edit session, edit journey), "in {100_000 + tour.size}. Press Enter to go on.")
+  var display = Display(Journey(game), (80, 24))
+  expect says(display.text(), "in {100_000 + tour.size}. Press Enter to go on.")
 }
 
 // The steps, and where she is, as the keys that lead straight there from home.
 fn expect_at(keys: Str, steps: Size, straight: Str) {
   expect says(screen_after(keys), "Steps {steps} ")
   expect game_after(keys).state.pose == game_after(straight).state.pose
-}
-
-fn game_after(keys: Str) -> Game {
-  var journey = Journey(Game.new(1, 1)), session = ui.Session.new((70, 24))
-  session.send_keys(keys)
-  _ = render(edit session, edit journey)
-  journey.game
 }
 
 test "u skips a loop, whose steps and sand stay, and which has no message" {
@@ -295,8 +275,6 @@ test "a second loop around a corner restores the swing, so u skips both" {
   expect she.state.pose.right == home.right.opposite()
 }
 
-const question = "Press r again to start this world afresh. Any other key carries on."
-
 test "r asks before it drops a walk, and changes nothing else" {
   (before, asked) = (screen_after("dddsaass"), screen_after("dddsaassr"))
   expect says(asked, question) and says(asked, "Gates 1/1 Steps 8")
@@ -325,17 +303,15 @@ test "starting a world again leaves the other worlds' walks" {
 }
 
 test "r asks even at home, and waiting or resizing doesn't withdraw the question" {
-  var journey = Journey(Game.new(1, 1)), session = ui.Session.new((70, 24))
-  session.send_keys("dur")
-  asked = render(edit session, edit journey)
+  var display = first_world()
+  asked = display.press("dur")
   expect says(asked, question) and says(asked, "Steps 2")
 
-  session.advance(2s)
-  expect says(render(edit session, edit journey), question)
-  session.resize((100, 30))
-  expect says(render(edit session, edit journey), question)
-  session.send_keys("r")
-  expect says(render(edit session, edit journey), "Steps 0")
+  display.session.advance(2s)
+  expect says(display.text(), question)
+  display.session.resize((100, 30))
+  expect says(display.text(), question)
+  expect says(display.press("r"), "Steps 0")
 }
 
 test "r acts at once if she has taken no steps" { expect screen_after("ag dr") == screen_after("") }
@@ -374,18 +350,11 @@ test "any other key withdraws the question, and then does its usual job" {
   expect screen_after("{walk}r{key}") == screen_after("{walk}{key}")
 }
 
-test "q quits at once while the question shows" {
-  var journey = Journey(Game.new(1, 1)), session = ui.Session.new((70, 24))
-  session.send_keys("drq")
-  _ = render(edit session, edit journey)
-  expect session.has_quit()
-}
+test "q quits at once while the question shows" { expect display_after("drq").session.has_quit() }
 
 // The rows of the page, with single spaces between their words.
 fn rows(screen: Str) -> List<Text> {
-  screen.lines()[5..23]
-    .filter(line => not line.is_blank())
-    .map(line => line.words().list().join(" "))
+  screen.lines()[5..23].filter(line => not line.is_blank()).map(single_spaced)
 }
 
 fn chosen_row(screen: Str) -> Text {
@@ -394,11 +363,11 @@ fn chosen_row(screen: Str) -> Text {
 }
 
 test "the line of keys has b, and fits 80 columns" {
-  expect says(screen_after("", columns: 80), "n/p world b logbook q quit")
+  expect says(screen_after("", (80, 24)), "n/p world b logbook q quit")
 }
 
 test "the page has each world's walk and record, the total of stars and its own keys" {
-  screen = screen_after("wawwddds\rdddb", columns: 80)
+  screen = screen_after("wawwddds\rdddb", (80, 24))
   expect rows(screen) == [
     "1 The Die finished ★★★ in 8 (shortest 8)",
     "> 2 The Knot Garden 0 of 1 gates, 3 steps",
@@ -411,7 +380,7 @@ test "the page has each world's walk and record, the total of stars and its own 
   ]
   expect says(screen, "3 stars in all") and says(screen, "Enter go there b/Esc close q quit")
   expect not screen.contains("@") and not says(screen, "retrace")
-  expect chosen_row(screen_after("dddsaassdsrb", columns: 80))
+  expect chosen_row(screen_after("dddsaassdsrb", (80, 24)))
     == "> 1 The Die not begun ★★☆ in 10 (shortest 8)"
 }
 
@@ -422,11 +391,9 @@ test "Enter goes to the chosen world as n would, and b or Esc just closes the pa
 }
 
 test "Esc leaves her where she is, whichever world is chosen" {
-  var journey = Journey(Game.new(1, 1)), session = ui.Session.new((80, 24))
-  session.send_keys("wawwddds\rdddbrrs\rbw\x1b")
-  expect says(render(edit session, edit journey), "World 3: The Domino Gates 0/2 Steps 0")
-  session.send_keys("p")
-  expect says(render(edit session, edit journey), "World 2: The Knot Garden Gates 0/1 Steps 3")
+  var display = first_world((80, 24))
+  expect says(display.press("wawwddds\rdddbrrs\rbw\x1b"), "World 3: The Domino Gates 0/2 Steps 0")
+  expect says(display.press("p"), "World 2: The Knot Garden Gates 0/1 Steps 3")
 }
 
 test "the keys that walk up and down move the choice, and stop at the ends" {
@@ -455,15 +422,10 @@ test "other keys do nothing on the page" {
   expect screen_after("ndddb{key}b") == screen_after("nddd")
 }
 
-test "q quits from the page" {
-  var journey = Journey(Game.new(1, 1)), session = ui.Session.new((70, 24))
-  session.send_keys("bq")
-  _ = render(edit session, edit journey)
-  expect session.has_quit()
-}
+test "q quits from the page" { expect display_after("bq").session.has_quit() }
 
 test "a later world is listed if she's in it, or it has a step or a record" {
-  var journey = Journey(Game.new(1, 12)), session = ui.Session.new((80, 24))
+  var journey = Journey(Game.new(1, 12))
   journey.obey(:toggle_guide)
   for move in copy journey.game.stage.offer.tour { journey.obey(:steer(move)) }
   for command in [Command.restart, :travel(-1), :toggle_guide, :travel(-1)] {
@@ -472,8 +434,8 @@ test "a later world is listed if she's in it, or it has a step or a record" {
 
   journey.obey(:steer(journey.game.stage.offer.tour[0]))
   journey.obey(:travel(Int.max_value() - 10))
-  session.send_keys("b")
-  screen = render(edit session, edit journey)
+  var display = Display(journey, (80, 24))
+  screen = display.press("b")
   [walked, started_again, present] = rows(screen)[8..] else panic("it lists {rows(screen)}")
   expect walked == "10 Uncharted 0 of 3 gates, 1 step" and says(screen, "1 star in all")
   expect started_again.starts_with("12 Uncharted not begun ★☆☆ in ")
@@ -491,48 +453,44 @@ fn unread_voyage() -> Journey {
 
 test "the page appears once every walk has been played back, and keeps what she chose meanwhile" {
   (keys, chosen) = each(("b", "> 9 "), ("bs", "> 11 Uncharted not begun"), ("bss", "> 12 "))
-  var journey = unread_voyage(), session = ui.Session.new((80, 24))
-  session.send_keys(keys)
-  waiting = render(edit session, edit journey)
+  var display = Display(unread_voyage(), (80, 24))
+  waiting = display.press(keys)
   expect says(waiting, "Reading the logbook") and not says(waiting, "in all")
 
-  while journey.has_unread() {
-    session.advance(read_interval)
-    _ = render(edit session, edit journey)
+  while display.journey.has_unread() {
+    display.session.advance(read_interval)
+    _ = display.text()
   }
 
-  screen = render(edit session, edit journey)
+  screen = display.text()
   expect says(screen, "3 stars in all") and chosen_row(screen).starts_with(chosen)
 }
 
 test "keys don't wait for the page" {
   (keys, title) = each(("bb", "World 9:"), ("bss\r", "World 12:"))
-  var journey = unread_voyage(), session = ui.Session.new((80, 24))
-  session.send_keys(keys)
-  screen = render(edit session, edit journey)
-  expect says(screen, title) and not says(screen, "Reading") and journey.has_unread()
+  var display = Display(unread_voyage(), (80, 24))
+  screen = display.press(keys)
+  expect says(screen, title) and not says(screen, "Reading") and display.journey.has_unread()
 }
 
 test "the page scrolls to keep the choice in sight" {
-  var journey = Journey(Game.new(1, 30)), session = ui.Session.new((80, 24))
+  var journey = Journey(Game.new(1, 30))
   for _ in 1..30 {
     journey.obey(:steer(journey.game.stage.offer.tour[0]))
     journey.obey(:travel(-1))
   }
 
-  session.send_keys("b")
+  var display = Display(journey, (80, 24))
   for number in 1..=32 {
-    screen = render(edit session, edit journey)
+    screen = display.press(if number == 1 { "b" } else { "s" })
     expect rows(screen).size == 18 and chosen_row(screen).starts_with("> {min(number, 30)} ")
-    session.send_keys("s")
   }
 }
 
 test "the page can be drawn at any size, and shows the choice when there's room for a row" {
   size = (each(0, 1, 80), each(0, 1, 6, 7))
-  var journey = Journey(Game.new(1, 8)), session = ui.Session.new(size)
-  session.send_keys("b")
-  expect says(render(edit session, edit journey), "> 8 The Great Wheel") == (size == (80, 7))
+  var display = Display(Journey(Game.new(1, 8)), size)
+  expect says(display.press("b"), "> 8 The Great Wheel") == (size == (80, 7))
 }
 
 type Typed =
@@ -570,7 +528,7 @@ test "any keys leave each world as if she had played it alone" (head_start: u8, 
   set_time_limit(120s)
   var games: List<Game> = [Game.new(1, 1)], at = 0, asked = false
   for move in copy games[0].stage.offer.tour.first_items(head_start % 10) { games[0].steer(move) }
-  var journey = Journey(games[0]), session = ui.Session.new((70, 24))
+  var display = Display(Journey(games[0]))
   for key in keys {
     edit game = games[at]
     asked = key is :restart and not asked and game.steps >= 1 and not game.is_finished()
@@ -585,8 +543,7 @@ test "any keys leave each world as if she had played it alone" (head_start: u8, 
     at += Int(goes_on) - Int(goes_back)
     if at == games.size { games.push(Game.new(1, at + 1)) }
 
-    session.send_keys(bytes_for(key))
-    expect says(render(edit session, edit journey), question) == asked
-    expect journey.game == games[at]
+    expect says(display.press(bytes_for(key)), question) == asked
+    expect display.journey.game == games[at]
   }
 }
