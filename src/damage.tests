@@ -6,9 +6,8 @@ import server/scenarios {
 }
 import ./entry { Saved }
 import ./game { Diary }
-import ./machine {
-  Exit, coming_back, end, files, on_a_new_machine, play, press, quit, shows, start,
-}
+import ./machine { Exit, coming_back, end, files, on_a_new_machine, play, press, quit, start }
+import ./screens { says, says_all }
 
 const last_seed = "state/pendulum/last-seed"
 
@@ -22,13 +21,13 @@ test "if the last seed can't be read, she comes back to the voyage with the most
     before = files()
 
     game = start("")
-    expect shows(press(game, ""), ["World 2:", "Not saved", "Steps 1 Seed 5 "])
+    expect says_all(press(game, ""), ["World 2:", "Not saved", "Steps 1 Seed 5 "])
     expect quit(game) == 1 and files() == before
     expect game.terminal_output().contains("{last_seed}: it's damaged")
 
     remove_file(last_seed)
     screen = coming_back()
-    expect shows(screen, ["World 2:", "Steps 1 Seed 5 "]) and not shows(screen, ["Not saved"])
+    expect says_all(screen, ["World 2:", "Steps 1 Seed 5 "]) and not says(screen, "Not saved")
   })
 }
 
@@ -40,10 +39,9 @@ test "if the last seed is missing, the lowest seed settles a tie, and --new stil
     play("--seed 5", "d")
     remove_file(last_seed)
 
-    game = start(if is_new { "--new" } else { "" })
-    screen = press(game, "")
-    expect shows(screen, [if is_new { "Steps 0 " } else { "Steps 2 " }]) and quit(game) == 0
-    expect shows(screen, ["Seed 1 "]) != is_new and not shows(screen, ["Seed 5 "])
+    screen = coming_back(options: if is_new { "--new" } else { "" })
+    expect says(screen, if is_new { "Steps 0 " } else { "Steps 2 " })
+    expect says(screen, "Seed 1 ") != is_new and not says(screen, "Seed 5 ")
   })
 }
 
@@ -72,8 +70,8 @@ test "damage that's found during a game stops its saving" with scenarios {
 
     remove_file(file)
     steps = if file.ends_with("world-1") { 0 } else { 3 }
-    expect shows(coming_back(), ["World 1:", "Steps {steps} "])
-    expect shows(coming_back("n"), ["World 2:", "Steps 0 "])
+    expect says_all(coming_back(), ["World 1:", "Steps {steps} "])
+    expect says_all(coming_back("n"), ["World 2:", "Steps 0 "])
   })
 }
 
@@ -84,7 +82,7 @@ test "an impossible walk in the world where she starts stops even the first save
     before = files()
 
     game = start("--world 2")
-    expect shows(press(game, ""), ["Not saved"]) and quit(game) == 1 and files() == before
+    expect says(press(game, ""), "Not saved") and quit(game) == 1 and files() == before
   })
 }
 
@@ -150,7 +148,7 @@ test "whatever is damaged and whenever it's found, nothing is written once the g
     remove_file(file)
     rest = files()
     for key in later { _ = press(game, typed(key)) }
-    expect shows(press(game, ""), ["Not saved"])
+    expect says(press(game, ""), "Not saved")
     end(game, exit)
     expect files() == rest
     expect exit is :kill or game.terminal_output().contains("not saved: {file}: it")

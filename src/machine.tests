@@ -13,7 +13,7 @@ pub fn start(options: Str) -> HostProcess {
   game
 }
 
-// Types the keys, and returns the screen's text with single spaces between its words.
+// Types the keys, and returns the text on the screen.
 pub fn press(game: HostProcess, keys: Str) -> Text {
   game.type_text(keys)
   wait(100ms)
@@ -21,11 +21,8 @@ pub fn press(game: HostProcess, keys: Str) -> Text {
   _ = pane.push(game.terminal_output().bytes)
 
   // The legend shows pegs both ways, so it's left out.
-  words = pane.frame(0).text().words().list().join(" ")
-  words.replace("┅1┅ pegs you can", "").replace("┇1┇ pegs you'd", "")
+  pane.frame(0).text().replace("┅1┅ pegs you can", "").replace("┇1┇ pegs you'd", "")
 }
-
-pub fn shows(screen: Str, parts: [Str]) -> Bool { parts.all(part => screen.contains(part)) }
 
 pub fn quit(game: HostProcess) -> Int? {
   game.type_text("q")
@@ -58,10 +55,16 @@ pub fn play(options: Str, keys: Str) {
 
 pub fn files() -> Map<Text, List<u8>> { scenarios.main_host().edit_disk(disk => copy disk.files) }
 
-// What a game that's started with no options shows. It has to end well.
-pub fn coming_back(keys: Str = "") -> Text {
-  game = start("")
-  screen = press(game, keys)
+// Starts the game for `story` to play, and then quits, which has to end well.
+pub fn come_back(story: fn(HostProcess), options: Str = "") {
+  game = start(options)
+  story(game)
   expect quit(game) == 0
+}
+
+// What she sees if she comes back and types just these keys.
+pub fn coming_back(keys: Str = "", options: Str = "") -> Text {
+  var screen = ""
+  come_back(game => { screen = press(game, keys) }, options)
   screen
 }

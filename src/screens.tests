@@ -11,6 +11,8 @@ pub fn single_spaced(text: Str) -> Text { text.words().list().join(" ") }
 // Whether these words are on the screen, however they're spaced or wrapped.
 pub fn says(screen: Str, words: Str) -> Bool { single_spaced(screen).contains(words) }
 
+pub fn says_all(screen: Str, parts: [Str]) -> Bool { parts.all(words => says(screen, words)) }
+
 // This leaves out the title bar and the message, on a screen of 24 rows.
 pub fn map_shows(screen: Str, mark: Str) -> Bool {
   screen.lines()[1..21].any(line => line.contains(mark))

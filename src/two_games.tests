@@ -3,7 +3,8 @@ import bytes
 import server/scenarios { read_file_bytes, set_disk_fault, wait, write_file }
 import ./entry { Saved }
 import ./game { Diary, Game }
-import ./machine { Exit, coming_back, end, on_a_new_machine, play, press, quit, shows, start }
+import ./machine { Exit, coming_back, end, on_a_new_machine, play, press, quit, start }
+import ./screens { says, says_all }
 
 test "a key that takes no step doesn't replace the walk that another game has saved"
     with scenarios {
@@ -14,9 +15,9 @@ test "a key that takes no step doesn't replace the walk that another game has sa
     _ = press(first, keys)
     wait(3s)
     screen = press(first, "")
-    expect shows(screen, ["Steps 0 "]) and shows(screen, ["Guided"]) == (keys == "g")
-    expect not shows(screen, ["Not saved"]) and quit(first) == 0
-    expect shows(coming_back(), ["The Die Gates 1/1 Steps 6 "])
+    expect says(screen, "Steps 0 ") and says(screen, "Guided") == (keys == "g")
+    expect not says(screen, "Not saved") and quit(first) == 0
+    expect says(coming_back(), "The Die Gates 1/1 Steps 6 ")
   })
 }
 
@@ -27,7 +28,7 @@ test "her next step saves all of her own walk" with scenarios {
     _ = press(first, "g")
     wait(3s)
     _ = press(first, "d")
-    expect quit(first) == 0 and shows(coming_back(), ["Guided Gates 0/1 Steps 1 "])
+    expect quit(first) == 0 and says(coming_back(), "Guided Gates 0/1 Steps 1 ")
   })
 }
 
@@ -38,7 +39,7 @@ test "a game that's alone saves a change that's no step" with scenarios {
     _ = press(game, earlier)
     wait(3s)
     _ = press(game, later)
-    expect quit(game) == 0 and shows(coming_back(), ["{title} Gates 0/1 Steps 0 "])
+    expect quit(game) == 0 and says(coming_back(), "{title} Gates 0/1 Steps 0 ")
   })
 }
 
@@ -49,15 +50,15 @@ test "starting again doesn't replace another game's walk, and retracing does" wi
     _ = press(first, "d")
     wait(3s)
     second = start("--seed 1")
-    expect shows(press(second, ""), ["Steps 1 "])
+    expect says(press(second, ""), "Steps 1 ")
     _ = press(second, "dd")
     expect quit(second) == 0
     _ = press(first, keys)
     expect quit(first) == 0
 
     // The gate that refuses an a is beside home.
-    expect shows(coming_back(), ["Steps {steps} "])
-    expect shows(coming_back("a"), ["Gate 1 is shut"]) == (keys == "u")
+    expect says(coming_back(), "Steps {steps} ")
+    expect says(coming_back("a"), "Gate 1 is shut") == (keys == "u")
   })
 }
 
@@ -72,7 +73,7 @@ test "a step that couldn't be saved still counts once she has started again" wit
     }
 
     set_disk_fault(:ok)
-    expect quit(first) == 0 and shows(coming_back(), ["Steps 0 "])
+    expect quit(first) == 0 and says(coming_back(), "Steps 0 ")
   })
 }
 
@@ -88,7 +89,7 @@ test "a game doesn't take what its own failed save wrote for another game's walk
     _ = press(game, "rr")
     wait(500ms)
     set_disk_fault(:ok)
-    expect quit(game) == 0 and shows(coming_back(), ["The Die Gates 0/1 Steps 0 "])
+    expect quit(game) == 0 and says(coming_back(), "The Die Gates 0/1 Steps 0 ")
   })
 }
 
@@ -106,7 +107,7 @@ test "ending a forgotten game doesn't change the seed or the world that she come
     play(options, keys)
     _ = press(first, last_keys)
     end(first, exit)
-    expect shows(coming_back(), [title])
+    expect says(coming_back(), title)
   })
 }
 
@@ -118,7 +119,7 @@ test "a game that keeps trying to save a walk doesn't keep saving its place" wit
     wait(500ms)
     play("--seed 2", "")
     wait(500ms)
-    expect quit(first) == 1 and shows(coming_back(), ["Seed 2 "])
+    expect quit(first) == 1 and says(coming_back(), "Seed 2 ")
   })
 }
 
@@ -239,7 +240,7 @@ test "whatever two games do, she comes back to where she last started or played"
       }
 
       wait(500ms)
-      expect shows(coming_back(), ["World {present_worlds[last_seed]}:", "Seed {last_seed} "])
+      expect says_all(coming_back(), ["World {present_worlds[last_seed]}:", "Seed {last_seed} "])
       if visit is :ends(_, seed) {
         (game, place, last_seed) = (start("--seed {seed}"), (seed, present_worlds[seed]), seed)
       }
