@@ -149,7 +149,7 @@ src/journey.stet):
 - A walk or a record that was saved before retracing skipped loops comes back as it was.
 
 Tests run the whole program on a simulated machine, with two games at once, kills, power cuts and a
-full or slow disk (src/sittings.tests). Generated turns of two games are compared with a plain logbook
+full or slow disk (src/saving.tests). Generated turns of two games are compared with a plain logbook
 (src/two_games.tests), and generated damage is done before and during a game (src/damage.tests). A
 script walks 300 worlds in the built program, closes its terminal, and times the next start. Another
 kills it, and closes its terminal, while it's reading 3,000 worlds for the page.

@@ -45,6 +45,21 @@ test "if the last seed is missing, the lowest seed settles a tie, and --new stil
   })
 }
 
+test "it plays on without a logbook full of junk, leaves it alone, and says why" with scenarios {
+  options = each("--seed 1", "", "--new")
+  on_a_new_machine(() => {
+    play("--seed 1", "ddd")
+    for name, _ in files() { write_file(name, "junk") }
+    junk = files()
+
+    game = start(options)
+    expect says(press(game, ""), "World 1: The Die Not saved Gates 0/1 Steps 0 ")
+    _ = press(game, "ddndd")
+    expect quit(game) == 1 and files() == junk
+    expect game.terminal_output().contains("not saved: state/pendulum/last-seed: it's damaged")
+  })
+}
+
 // Waits for "Not saved", and returns the files as they were at that moment.
 fn files_at_warning(game: HostProcess) -> Map<Text, List<u8>>? {
   for _ in 0..2000 {
@@ -83,6 +98,20 @@ test "an impossible walk in the world where she starts stops even the first save
 
     game = start("--world 2")
     expect says(press(game, ""), "Not saved") and quit(game) == 1 and files() == before
+  })
+}
+
+test "it finds a walk that's impossible in another world without her going there" with scenarios {
+  on_a_new_machine(() => {
+    play("--seed 1", "wawwdddsnndd")
+    write_file("state/pendulum/seed-1/world-2", files()["state/pendulum/seed-1/world-1"])
+    before = files()
+
+    game = start("")
+    expect says_all(press(game, ""), ["World 3:", "Not saved", "Steps 2 "])
+    expect says_all(press(game, "pddb"), ["Not saved", "3 stars in all"])
+    expect quit(game) == 1 and files() == before
+    expect game.terminal_output().contains("seed-1/world-2: it has a walk or a record that's")
   })
 }
 

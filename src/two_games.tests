@@ -1,10 +1,54 @@
-// What's saved when one game is left open while she plays another.
+// What's saved when two games run at once, as when one is left open while she plays another.
 import bytes
+import sim
 import server/scenarios { read_file_bytes, set_disk_fault, wait, write_file }
 import ./entry { Saved }
 import ./game { Diary, Game }
-import ./machine { Exit, coming_back, end, on_a_new_machine, play, press, quit, start }
+import ./machine { Exit, come_back, coming_back, end, on_a_new_machine, play, press, quit, start }
 import ./screens { says, says_all }
+
+test "two games keep each other's records, and the walks that only the other has changed"
+    with scenarios {
+  on_a_new_machine(() => {
+    (first, second) = (start("--seed 1"), start("--seed 1"))
+    _ = press(first, "wawwddds\rddd")
+    expect quit(first) == 0
+    _ = press(second, "n d pdddsaassds")  // A look at world 2 doesn't change it.
+    expect quit(second) == 0
+
+    come_back(game => {
+      expect says_all(press(game, ""), ["World 1:", "That took 10 steps", "Record: ★★★ in 8."])
+      expect says_all(press(game, "n"), ["World 2:", "Steps 3 "])
+    })
+  })
+}
+
+test "a game doesn't save a walk again after another game has changed it" with scenarios {
+  on_a_new_machine(() => {
+    first = start("--seed 1")
+    _ = press(first, "d")
+    wait(1s)
+    play("--seed 1", "dd")
+    _ = press(first, "ndp")
+    expect quit(first) == 0
+
+    expect says_all(coming_back(), ["World 1:", "Steps 3 "])
+  })
+}
+
+test "two games that save at the same moment lose nothing, in any order" with scenarios {
+  on_a_new_machine(() => {
+    (first, second) = (start("--seed 1"), start("--seed 1"))
+    simulate(only: [], () => {
+      sim.set_max_delay(20ms)
+      first.type_text("wawwddds\rdddq")
+      second.type_text("dddsaassdsnndq")
+      expect first.wait_for_exit(1m) == 0 and second.wait_for_exit(1m) == 0
+    })
+
+    expect says_all(coming_back("b"), ["finished ★★★ in 8 ", "1 gates, 3 steps", "2 gates, 1 step"])
+  })
+}
 
 test "a key that takes no step doesn't replace the walk that another game has saved"
     with scenarios {
@@ -140,11 +184,11 @@ type Turns = List<(Player, Act)> where it.size <= 24
 
 // A game in the plain version: its walk in each of two worlds, and the walks that it last read or
 // saved there.
-data Sitting { at: Int = 0, walks: List<Game>, seen: List<Diary> }
+data PlainSitting { at: Int = 0, walks: List<Game>, seen: List<Diary> }
 
-fn sitting_from(homes: [Game], logbook: [Diary]) -> Sitting {
+fn sitting_from(homes: [Game], logbook: [Diary]) -> PlainSitting {
   walks = [0, 1].map(at => homes[at].replayed(logbook[at]) else panic("she walked it"))
-  Sitting { walks, seen: logbook }
+  PlainSitting { walks, seen: logbook }
 }
 
 fn saved_walk(number: Int) -> Diary {

@@ -1,5 +1,5 @@
-// Whole sittings: the real main is started again and again on one simulated machine.
-import sim
+// What she comes back to, however the last game ended and whatever the disk did. The real main is
+// started again and again on one simulated machine.
 import server/scenarios { power_loss, set_disk_fault, wait, write_file }
 import ./machine {
   Exit, come_back, coming_back, end, files, on_a_new_machine, play, press, quit, start,
@@ -91,49 +91,6 @@ test "she comes back with no spyglass, guide, question or page" with scenarios {
   })
 }
 
-test "two games keep each other's records, and the walks that only the other has changed"
-    with scenarios {
-  on_a_new_machine(() => {
-    (first, second) = (start("--seed 1"), start("--seed 1"))
-    _ = press(first, "wawwddds\rddd")
-    expect quit(first) == 0
-    _ = press(second, "n d pdddsaassds")  // A look at world 2 doesn't change it.
-    expect quit(second) == 0
-
-    come_back(game => {
-      expect says_all(press(game, ""), ["World 1:", "That took 10 steps", "Record: ★★★ in 8."])
-      expect says_all(press(game, "n"), ["World 2:", "Steps 3 "])
-    })
-  })
-}
-
-test "a game doesn't save a walk again after another game has changed it" with scenarios {
-  on_a_new_machine(() => {
-    first = start("--seed 1")
-    _ = press(first, "d")
-    wait(1s)
-    play("--seed 1", "dd")
-    _ = press(first, "ndp")
-    expect quit(first) == 0
-
-    expect says_all(coming_back(), ["World 1:", "Steps 3 "])
-  })
-}
-
-test "two games that save at the same moment lose nothing, in any order" with scenarios {
-  on_a_new_machine(() => {
-    (first, second) = (start("--seed 1"), start("--seed 1"))
-    simulate(only: [], () => {
-      sim.set_max_delay(20ms)
-      first.type_text("wawwddds\rdddq")
-      second.type_text("dddsaassdsnndq")
-      expect first.wait_for_exit(1m) == 0 and second.wait_for_exit(1m) == 0
-    })
-
-    expect says_all(coming_back("b"), ["finished ★★★ in 8 ", "1 gates, 3 steps", "2 gates, 1 step"])
-  })
-}
-
 test "whatever fails, the logbook opens, with the earlier walk and record or the later"
     with scenarios {
   on_a_new_machine(() => {
@@ -150,35 +107,6 @@ test "whatever fails, the logbook opens, with the earlier walk and record or the
     is_later = says(page, "finished ★★★ in 8 ")
     expect is_later or (ending != 0 and says(page, "finished ★★☆ in 10 "))
     expect says_all(page, ["Seed 1 ", "0 of 1 gates, 3 steps"])
-  })
-}
-
-test "it plays on without a logbook full of junk, leaves it alone, and says why" with scenarios {
-  options = each("--seed 1", "", "--new")
-  on_a_new_machine(() => {
-    play("--seed 1", "ddd")
-    for name, _ in files() { write_file(name, "junk") }
-    junk = files()
-
-    game = start(options)
-    expect says(press(game, ""), "World 1: The Die Not saved Gates 0/1 Steps 0 ")
-    _ = press(game, "ddndd")
-    expect quit(game) == 1 and files() == junk
-    expect game.terminal_output().contains("not saved: state/pendulum/last-seed: it's damaged")
-  })
-}
-
-test "it finds a walk that's impossible in another world without her going there" with scenarios {
-  on_a_new_machine(() => {
-    play("--seed 1", "wawwdddsnndd")
-    write_file("state/pendulum/seed-1/world-2", files()["state/pendulum/seed-1/world-1"])
-    before = files()
-
-    game = start("")
-    expect says_all(press(game, ""), ["World 3:", "Not saved", "Steps 2 "])
-    expect says_all(press(game, "pddb"), ["Not saved", "3 stars in all"])
-    expect quit(game) == 1 and files() == before
-    expect game.terminal_output().contains("seed-1/world-2: it has a walk or a record that's")
   })
 }
 
