@@ -17,7 +17,7 @@ const beat = 600ms
 
 // The logbook's entries are played back one at a time, so that a step never waits for more than
 // one.
-const read_interval = 1ms
+pub const read_interval = 1ms
 
 // While the page waits for them, they're played back for this long between frames, as a frame after
 // each would make it twice as slow.
