@@ -7,6 +7,7 @@ import server/scenarios {
 import ./entry { Saved }
 import ./game { Diary }
 import ./machine { Exit, coming_back, end, files, on_a_new_machine, play, press, quit, start }
+import ./samples { shortest_keys }
 import ./screens { says, says_all }
 
 const last_seed = "state/pendulum/last-seed"
@@ -92,7 +93,7 @@ test "damage that's found during a game stops its saving" with scenarios {
 
 test "an impossible walk in the world where she starts stops even the first save" with scenarios {
   on_a_new_machine(() => {
-    play("--seed 1", "wawwddds")
+    play("--seed 1", shortest_keys)
     write_file("state/pendulum/seed-1/world-2", files()["state/pendulum/seed-1/world-1"])
     before = files()
 
@@ -103,7 +104,7 @@ test "an impossible walk in the world where she starts stops even the first save
 
 test "it finds a walk that's impossible in another world without her going there" with scenarios {
   on_a_new_machine(() => {
-    play("--seed 1", "wawwdddsnndd")
+    play("--seed 1", "{shortest_keys}nndd")
     write_file("state/pendulum/seed-1/world-2", files()["state/pendulum/seed-1/world-1"])
     before = files()
 

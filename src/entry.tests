@@ -1,22 +1,21 @@
-import ./samples { diary_of }
+import ./samples { diary_of, shortest_moves }
 
-const shortest = "ULUURRRD"
-const longer = "RRRDLLDDRD"
+const longer_moves = "RRRDLLDDRD"
 
 test "a record has to be a walk that finished this world" {
-  record = each("", "ULUURRR", "L", "ULUURRRDU")
+  record = each("", shortest_moves[..7], "L", "{shortest_moves}U")
   expect Saved { walk: Diary {}, record: diary_of(record) }.played(Game.new(1, 1)) is none
 }
 
 test "the later walk stays if it has a new step, and the better record does, whoever made it" {
-  (mine, theirs) = each((shortest, longer), (longer, shortest))
+  (mine, theirs) = each((shortest_moves, longer_moves), (longer_moves, shortest_moves))
   entry = Saved { walk: diary_of("RR"), record: diary_of(mine) }.played(Game.new(1, 1))
     else panic("it's possible")
   change = Change { entry, has_stepped: each(true, false) }
   expect change.saved_over(Saved { walk: diary_of(theirs), record: diary_of(theirs) }, [Diary {}])
     == Saved {
       walk: diary_of(if change.has_stepped { "RR" } else { theirs }),
-      record: diary_of(shortest),
+      record: diary_of(shortest_moves),
     }
 }
 

@@ -1,4 +1,4 @@
-import ./samples { diary_of }
+import ./samples { diary_of, shortest_moves }
 
 test "the voyage stops at both ends, and she keeps her spyglass and guide there" {
   (number, change) = each((1, -1), (Int.max_value(), 1))
@@ -24,7 +24,7 @@ fn entries(walks: [(WorldNumber, Str)]) -> Map<WorldNumber, Frozen<Saved>> {
 }
 
 test "a saved walk is played back when she needs it, and no sooner" {
-  var journey = Journey.resume(1, 2, entries([(1, "ULUURRRD"), (2, "RRR")]))
+  var journey = Journey.resume(1, 2, entries([(1, shortest_moves), (2, "RRR")]))
   expect journey.game.steps == 3 and journey.has_unread()
   if each(true, false) { journey.obey(:travel(-1)) } else { journey.read_next() }
   expect journey.game_in(1)?.steps == 8 and journey.total_stars() == 3 and not journey.has_unread()

@@ -2,7 +2,7 @@ import codec
 import system { FakeDisk, FakeEnv }
 import ./game { Game }
 import ./planet { Move }
-import ./samples { diary_of, moves }
+import ./samples { diary_of, moves, shortest_moves }
 import ./search
 
 with Env = FakeEnv { vars: Map.of_pairs([("XDG_STATE_HOME", "state"), ("HOME", "home")]) },
@@ -29,7 +29,7 @@ fn save_walk(seed: u32, letters: Str) -> Journey {
 }
 
 test "a voyage is read back as it was saved, by its seed or as the last one" {
-  (first, second) = (save_walk(1, "ULUURRRD"), save_walk(2, "RR"))
+  (first, second) = (save_walk(1, shortest_moves), save_walk(2, "RR"))
   expect resume(:with_seed(1), none) == (first, none)
   expect resume(:last, none) == (second, none)
 }
@@ -149,7 +149,7 @@ test "a logbook that the first version wrote still opens" {
 }
 
 test "a walk and a record that retraced their loops in the first version come back as they were" {
-  // That version saved this after ddauuu wawwddds r ddwasu.
+  // That version saved this after ddauuu, the shortest finish, r and ddwasu.
   Fs.files[first_world] = codec.from_hex(
     "ef419d9a82fc01368283ba00019d4fb1006ec13682c00655c13682c00655c13682c03afec0dfa5c0dfa5c0dfa5"
       + "c13682c06348c13682c03afec13682c06348c13682c06348c13682c00655c13682c00655c13682c00655c13682"
@@ -159,7 +159,7 @@ test "a walk and a record that retraced their loops in the first version come ba
 
   (resumed, trouble) = resume(:with_seed(1), none)
   expect trouble is none and resumed.game.diary == diary_of("RRULDU")
-  expect resumed.records[1].game.diary == diary_of("RRLRLLULUURRRD")
+  expect resumed.records[1].game.diary == diary_of("RRLRLL{shortest_moves}")
 
   // It can be saved over, and her retracing from now on isn't taken for that version's.
   var journey = resumed

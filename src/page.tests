@@ -2,7 +2,7 @@
 import ./entry { Saved }
 import ./game { Diary }
 import ./journey { Command }
-import ./samples { diary_of }
+import ./samples { diary_of, shortest_keys, shortest_moves }
 import ./screens { Display, display_after, first_world, says, screen_after, single_spaced }
 import ./view
 
@@ -17,7 +17,7 @@ fn chosen_row(screen: Str) -> Text {
 }
 
 test "the page has each world's walk and record, the total of stars and its own keys" {
-  screen = screen_after("wawwddds\rdddb", (80, 24))
+  screen = screen_after("{shortest_keys}\rdddb", (80, 24))
   expect rows(screen) == [
     "1 The Die finished ★★★ in 8 (shortest 8)",
     "> 2 The Knot Garden 0 of 1 gates, 3 steps",
@@ -79,14 +79,17 @@ test "the keys that walk up and down move the choice, and stop at the ends" {
 }
 
 test "Enter goes to the chosen world as n would, and b or Esc just closes the page" {
-  expect screen_after("wawwddds\rdddbrrs\r") == screen_after("nn")
+  expect screen_after("{shortest_keys}\rdddbrrs\r") == screen_after("nn")
   expect screen_after("dddg b\r") == screen_after("dddgg")
   expect screen_after("dddg bs{each("b", "\x1b")}") == screen_after("dddg ")
 }
 
 test "Esc leaves her where she is, whichever world is chosen" {
   var display = first_world((80, 24))
-  expect says(display.press("wawwddds\rdddbrrs\rbw\x1b"), "World 3: The Domino Gates 0/2 Steps 0")
+  expect says(
+    display.press("{shortest_keys}\rdddbrrs\rbw\x1b"),
+    "World 3: The Domino Gates 0/2 Steps 0",
+  )
   expect says(display.press("p"), "World 2: The Knot Garden Gates 0/1 Steps 3")
 }
 
@@ -115,7 +118,12 @@ test "q quits from the page" { expect display_after("bq").session.has_quit() }
 // She's in world 9. Of the later ones, 10 has no step, 11 is impossible and 12 has a step.
 fn unread_voyage() -> Journey {
   step = Diary { steps: [:walk(Game.new(1, 12).stage.offer.tour[0])] }
-  walks = [(1, diary_of("ULUURRRD")), (10, Diary {}), (11, Diary { steps: [:retrace] }), (12, step)]
+  walks = [
+    (1, diary_of(shortest_moves)),
+    (10, Diary {}),
+    (11, Diary { steps: [:retrace] }),
+    (12, step),
+  ]
   Journey.resume(1, 9, Map.of(walks, ((number, walk)) => {
     (WorldNumber(number), Frozen.of(Saved { walk, record: none }))
   }))

@@ -1,10 +1,10 @@
-import ./samples { moves }
+import ./samples { moves, shortest_moves }
 
 // Finishes the first world, after that many steps to the right and back.
 fn finish(detours: Size, is_guided: Bool) -> Record {
   var game = Game.new(1, 1)
   if is_guided { game.toggle_guide() }
-  for move in moves("RL".repeat(detours) + "ULUURRRD") { game.steer(move) }
+  for move in moves("RL".repeat(detours) + shortest_moves) { game.steer(move) }
   Record.of(game) else panic("that finishes it")
 }
 

@@ -1,7 +1,8 @@
 // Starting a world again with r, and the question that comes first.
+import ./samples { shortest_keys }
 import ./screens { display_after, first_world, question, says, screen_after }
 
-test "r starts the same world again" { expect screen_after("wawwdddsr") == screen_after("") }
+test "r starts the same world again" { expect screen_after("{shortest_keys}r") == screen_after("") }
 
 test "r acts at once if she has taken no steps" { expect screen_after("ag dr") == screen_after("") }
 

@@ -1,4 +1,4 @@
-// Small worlds that several modules' tests share.
+// Small worlds and short walks that several modules' tests share.
 import ./game { Diary, Step }
 import ./planet { Move, Planet, Pose, Tile }
 import ./space { Point, origin }
@@ -19,6 +19,10 @@ pub fn moves(letters: Str) -> List<Move> {
     else => panic("that isn't a move")
   })
 }
+
+// A shortest finish of seed 1's first world, which takes 8 steps, as moves and as keys.
+pub const shortest_moves = "ULUURRRD"
+pub const shortest_keys = "wawwddds"
 
 pub fn diary_of(letters: Str) -> Diary {
   Diary { steps: moves(letters).map(move => Step.walk(move)) }

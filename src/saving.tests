@@ -4,6 +4,7 @@ import server/scenarios { power_loss, set_disk_fault, wait, write_file }
 import ./machine {
   Exit, come_back, coming_back, end, files, on_a_new_machine, play, press, quit, start,
 }
+import ./samples { shortest_keys }
 import ./screens { says, says_all }
 
 test "she comes back to every walk, however the game ended" with scenarios {
@@ -38,7 +39,7 @@ test "a dropped loop stays dropped after a visit to another world, and after qui
 
 test "a record outlasts starting again and quitting" with scenarios {
   on_a_new_machine(() => {
-    play("--seed 1", "dddsaassdsrggwawwdddsrwawwdddsr")
+    play("--seed 1", "dddsaassdsrgg{shortest_keys}r{shortest_keys}r")
     come_back(game => {
       expect says(press(game, ""), "Steps 0 ")
       expect says(press(game, "b"), "1 The Die not begun ★★★ in 8 ")
@@ -51,9 +52,9 @@ test "a walk is still guided when she comes back" with scenarios {
     play("--seed 1", "wggnp")
     come_back(game => {
       expect says(press(game, ""), "Guided Gates 0/1 Steps 1 ")
-      expect says(press(game, "awwddds"), "You earn ★☆☆")
+      expect says(press(game, shortest_keys.trim_prefix("w")), "You earn ★☆☆")
       expect not says(press(game, "r"), "Guided")
-      finished = press(game, " dd wawwdddsg")
+      finished = press(game, " dd {shortest_keys}g")
       expect says(finished, "You earn ★★★") and not says(finished, "Guided")
     })
   })
@@ -97,7 +98,7 @@ test "whatever fails, the logbook opens, with the earlier walk and record or the
     play("--seed 1", "dddsaassdsnddd")
     ending = simulate(() => {
       sitting = start("")
-      sitting.type_text("prwawwdddsq")
+      sitting.type_text("pr{shortest_keys}q")
       sitting.wait_for_exit(1h)
     })
 

@@ -2,11 +2,12 @@
 import ./game { Game }
 import ./journey { Journey }
 import ./planet { Move }
+import ./samples { shortest_keys }
 import ./screens { Display, map_shows, question, says, screen_after }
 
 test "Enter goes on only from a finished world, and n and p at any time" {
   expect screen_after("\r").contains("World 1: The Die")
-  expect screen_after("wawwddds\r").contains("World 2")
+  expect screen_after("{shortest_keys}\r").contains("World 2")
   expect screen_after("nnnp").contains("World 3")
 }
 
@@ -30,14 +31,14 @@ test "she can retrace all the way home after a walk in another world, which is k
 }
 
 test "a finished world stays finished until it's started again" {
-  back = screen_after("wawwddds\rp")
+  back = screen_after("{shortest_keys}\rp")
   expect says(back, "World 1") and says(back, "That took 8 steps, and there's no shorter way")
-  expect says(screen_after("wawwddds\rpr"), "Gates 0/1 Steps 0")
-  expect screen_after("wawwddds\rpr") == screen_after("")
+  expect says(screen_after("{shortest_keys}\rpr"), "Gates 0/1 Steps 0")
+  expect screen_after("{shortest_keys}\rpr") == screen_after("")
 }
 
 test "Enter leads back to the next world's walk" {
-  expect screen_after("ndddpwawwddds\r") == screen_after("nddd")
+  expect screen_after("ndddp{shortest_keys}\r") == screen_after("nddd")
 }
 
 test "she arrives with the spyglass put away and the guide hidden" {

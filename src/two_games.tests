@@ -5,13 +5,14 @@ import server/scenarios { read_file_bytes, set_disk_fault, wait, write_file }
 import ./entry { Saved }
 import ./game { Diary, Game }
 import ./machine { Exit, come_back, coming_back, end, on_a_new_machine, play, press, quit, start }
+import ./samples { shortest_keys }
 import ./screens { says, says_all }
 
 test "two games keep each other's records, and the walks that only the other has changed"
     with scenarios {
   on_a_new_machine(() => {
     (first, second) = (start("--seed 1"), start("--seed 1"))
-    _ = press(first, "wawwddds\rddd")
+    _ = press(first, "{shortest_keys}\rddd")
     expect quit(first) == 0
     _ = press(second, "n d pdddsaassds")  // A look at world 2 doesn't change it.
     expect quit(second) == 0
@@ -41,7 +42,7 @@ test "two games that save at the same moment lose nothing, in any order" with sc
     (first, second) = (start("--seed 1"), start("--seed 1"))
     simulate(only: [], () => {
       sim.set_max_delay(20ms)
-      first.type_text("wawwddds\rdddq")
+      first.type_text("{shortest_keys}\rdddq")
       second.type_text("dddsaassdsnndq")
       expect first.wait_for_exit(1m) == 0 and second.wait_for_exit(1m) == 0
     })
