@@ -46,6 +46,48 @@ test "if the last seed is missing, the lowest seed settles a tie, and --new stil
   })
 }
 
+test "if the last seed is missing, --world alone finds the largest voyage too" with scenarios {
+  on_a_new_machine(() => {
+    for (seed, keys) in [(1, "dd"), (5, "dnw"), (2, "")] { play("--seed {seed}", keys) }
+    remove_file(last_seed)
+    expect says_all(coming_back(options: "--world 1"), ["World 1:", "Steps 1 Seed 5 "])
+  })
+}
+
+test "if the last seed's voyage has been erased, that seed begins again" with scenarios {
+  on_a_new_machine(() => {
+    play("--seed 1", "dd")
+    play("--seed 5", "dnw")
+    scenarios.main_host().edit_disk(disk => {
+      disk.files.retain((name, _) => not name.contains("/seed-5/"))
+      disk.folders.retain((name, _) => not name.ends_with("/seed-5"))
+    })
+
+    screen = coming_back()
+    expect says_all(screen, ["World 1:", "Steps 0 Seed 5 "]) and not says(screen, "Not saved")
+    expect says(coming_back(options: "--seed 1"), "Steps 2 ")
+  })
+}
+
+test "damage in one voyage doesn't stop another's saving, and Ctrl-C names it" with scenarios {
+  file = "state/pendulum/seed-1/world-1"
+  on_a_new_machine(() => {
+    play("--seed 1", "dd")
+    cut_short(file)
+
+    other = start("--seed 2")
+    _ = press(other, "wasd")
+    expect quit(other) == 0 and not other.terminal_output().contains("Not saved")
+
+    damaged = start("--seed 1")
+    expect says_all(press(damaged, ""), ["Not saved", "Steps 0 "])
+    damaged.type_text("\x03")
+    expect damaged.wait_for_exit(1s) == 130
+    expect damaged.terminal_output().contains("{file}: it's damaged")
+    expect says(coming_back(), "Steps 4 Seed 2 ")
+  })
+}
+
 test "it plays on without a logbook full of junk, leaves it alone, and says why" with scenarios {
   options = each("--seed 1", "", "--new")
   on_a_new_machine(() => {

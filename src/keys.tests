@@ -1,6 +1,6 @@
 // Which key does what.
 import ./game { Game }
-import ./screens { says, screen_after }
+import ./screens { first_world, says, says_all, screen_after }
 
 const letters = ["w", "s", "a", "d"]
 
@@ -40,6 +40,17 @@ test "each named key does its job, whichever way the terminal sends it" {
 test "the spyglass sees her turned after going around a corner, until it's put away" {
   expect screen_after(" dddsa").contains("@↕") and screen_after(" dddsa").contains("[ ]")
   expect screen_after(" dddsa ") == screen_after("")
+}
+
+test "Esc puts the spyglass away, and so does u if there's a step to retrace" {
+  var display = first_world((80, 24))
+  expect says_all(display.press("d dd"), ["Spyglass:", "Steps 1 "])
+  for (keys, steps, is_out) in [("\x1b", 1, false), (" ddu", 2, false), (" u", 2, true)] {
+    screen = display.press(keys)
+    expect says(screen, "Steps {steps} ") and says(screen, "Spyglass:") == is_out
+  }
+
+  expect display.journey.game.state.pose == Game.new(1, 1).state.pose
 }
 
 test "g shows the guide and hides it again, and leaves just its mark in the title bar" {

@@ -23,6 +23,25 @@ test "the screen can be drawn at any size, and has a side panel when there's roo
   expect screen.contains("narrow passages") == (size.0 >= 72 and size.1 >= 12)
 }
 
+test "the guide's line takes a row that the legend may need" {
+  rows = each(12, 13)
+  var display = first_world((72, rows))
+  expect says(display.text(), "narrow passages")
+  expect says(display.press("g"), "narrow passages") == (rows == 13)
+}
+
+test "the world's name is cut short if the title bar is too narrow" {
+  var display = Display(Journey(Game.new(1, 8)), (60, 24))
+  expect says(display.text(), "World 8: The Great Wheel")
+  expect display.press("g").lines()[0].trim()
+    == "World 8: The Great Wh…  Guided  Gates 0/4  Steps 0  Seed 1"
+}
+
+test "the guide's arrows are for her, wherever the spyglass looks" {
+  screen = screen_after(each("g", "g ddd"), (80, 24))
+  expect screen.contains("Guide: ↑ ↑ ↑ ← ↓ ←  (8 steps to go)") and says(screen, "Steps 0 ")
+}
+
 test "once she has turned, the first world's advice doesn't just send her around again" {
   screen = screen_after("dddsaa")
   expect map_shows(screen, "┅1┅")
