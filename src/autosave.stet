@@ -6,7 +6,7 @@ import tasks
 import ./entry { Change }
 import ./game { Diary }
 import ./journey { Journey }
-import ./logbook { Place, Trouble }
+import ./logbook { Damage, Place }
 import ./voyage { WorldNumber }
 
 // A kill may lose two seconds, which have to cover this and the save itself.
@@ -21,6 +21,9 @@ const files_at_once = 16
 // Wakes after each attempt to save.
 pub const attempted = tasks.Notify.new()
 
+// A write that didn't work, as on a full disk. Unlike damage, it's worth trying again.
+data Failure { message: Text }
+
 pub shared port Outbox = Unsaved {
   add,
   stop,
@@ -32,7 +35,7 @@ pub shared port Outbox = Unsaved {
   put_back,
   put_place_back,
   end_attempt,
-  trouble,
+  why_not_saved,
 }
 
 pub type Unsaved {
@@ -45,10 +48,10 @@ pub type Unsaved {
   // written since.
   seen: Map<WorldNumber, List<Diary>>,
   is_saving: Bool = false,
-  // Something in the logbook can't be read or is impossible, so nothing more is written.
-  damage: Trouble?,
+  // Once there's any, nothing more is written.
+  damage: Damage?,
   // Why the last attempt failed. There will be another.
-  failure: Trouble? = none,
+  failure: Failure? = none,
 }
   // Once damage can be reported, no attempt to save is ever begun again.
   claim every method {
@@ -56,7 +59,7 @@ pub type Unsaved {
   }
 
 // The journey is as it was read from the logbook.
-pub fn Unsaved.new(journey: Journey, damage: Trouble?) -> Unsaved {
+pub fn Unsaved.new(journey: Journey, damage: Damage?) -> Unsaved {
   var seen = Map<WorldNumber, List<Diary>>()
   for number, walk in journey.walks() { seen[number] = [walk] }
   Unsaved { place: place_of(journey), seen, damage: damage else damage_in(journey) }
@@ -66,7 +69,7 @@ fn place_of(journey: Journey) -> Place {
   Place { seed: journey.game.seed, world: journey.game.number }
 }
 
-fn damage_in(journey: Journey) -> Trouble? {
+fn damage_in(journey: Journey) -> Damage? {
   logbook.impossible(journey.game.seed, try journey.impossible)
 }
 
@@ -81,7 +84,7 @@ fn Unsaved.add(edit self, place: Place, changes: [Change]) {
   }
 }
 
-fn Unsaved.stop(edit self, damage: Trouble) { @damage = @damage else damage }
+fn Unsaved.stop(edit self, damage: Damage) { @damage = @damage else damage }
 
 fn Unsaved.is_stopped(self) -> Bool { @damage is not none }
 
@@ -120,14 +123,14 @@ fn Unsaved.put_back(edit self, change: Change) {
 
 fn Unsaved.put_place_back(edit self) { @is_place_due = true }
 
-fn Unsaved.end_attempt(edit self, failure: Trouble?) {
+fn Unsaved.end_attempt(edit self, failure: Failure?) {
   (@failure, @is_saving) = (failure, false)
   attempted.wake_all()
 }
 
 // Damage isn't reported until the writes that were under way have ended, so that none comes after.
-fn Unsaved.trouble(self) -> Trouble? {
-  if @is_saving { @failure } else { @damage else @failure }
+fn Unsaved.why_not_saved(self) -> Text? {
+  if not @is_saving and @damage is some(damage) { damage.message } else { @failure?.message }
 }
 
 // Hands over what has changed, to be saved soon.
@@ -162,28 +165,27 @@ fn save() {
   Outbox.end_attempt(failure)
 }
 
-fn save_place(place: Place) -> Trouble? {
+fn save_place(place: Place) -> Failure? {
   failure = write(() => logbook.save_place(place))
   if failure is not none { Outbox.put_place_back() }
   failure
 }
 
-fn save_change(change: Change) -> Trouble? {
+fn save_change(change: Change) -> Failure? {
   seen = Outbox.seen_in(change.entry.game.number)
   failure = write(() => if logbook.save_change(change, seen) { Outbox.mark_saved(change) })
   if failure is not none { Outbox.put_back(change) }
   failure
 }
 
-// Returns a failure that's worth trying again. Damage isn't one, and stops this and every later
-// write.
-fn write(work: fn() fails Trouble | io.Error | settings.Invalid) -> Trouble? {
+// Damage stops this write and every later one.
+fn write(work: fn() fails Damage | io.Error | settings.Invalid) -> Failure? {
   if Outbox.is_stopped() { return none }
 
   work() catch e {
     match e {
-      Trouble(damage) => Outbox.stop(damage)
-      else => return Trouble { message: "{e}" }
+      Damage(damage) => Outbox.stop(damage)
+      else => return Failure { message: "{e}" }
     }
   }
 
@@ -199,7 +201,7 @@ pub SavesFirst is ScreenIo {
 
   fn suspend(self) -> ScreenIo.suspend {
     _ = attempted.wait_until(time_to_suspend, () => {
-      not Outbox.is_due() or Outbox.trouble() is not none
+      not Outbox.is_due() or Outbox.why_not_saved() is not none
     })
 
     ScreenIo.suspend()

@@ -21,9 +21,9 @@ const random_seeds = 100_000
 // How long to wait for another game that's saving the same file.
 const wait_for_turn = 1s
 
-// Why the logbook can't be read or written, and where. A save fails with this only for a file
-// that's damaged or impossible.
-pub data Trouble { message: Text }
+// A file that's damaged, has an impossible walk or record, or can't be read at the start. A game
+// that finds one saves nothing more.
+pub data Damage { message: Text }
 
 pub data Place { seed: u32, world: WorldNumber }
 
@@ -50,42 +50,43 @@ fn present_world_file(seed: u32) -> Path { "{voyage_folder(seed)}/present-world"
 fn world_file(seed: u32, number: WorldNumber) -> Path { "{voyage_folder(seed)}/world-{number}" }
 
 // Carries on a voyage with all of it that can be read, and says why any of it can't be.
-pub fn resume(voyage: Voyage, world: WorldNumber?) -> (Journey, Trouble?) {
-  var troubles = List<Trouble>()
-  last = noting(edit troubles, () => read<LastSeed>(last_seed_file()))
+pub fn resume(voyage: Voyage, world: WorldNumber?) -> (Journey, Damage?) {
+  var damage = List<Damage>()
+  last = noting(edit damage, () => read<LastSeed>(last_seed_file()))
   seed = match voyage {
     :with_seed(given) => given
-    :last => last?.seed else largest_voyage(edit troubles) else unused_seed()
+    :last => last?.seed else largest_voyage(edit damage) else unused_seed()
     :unused => unused_seed()
   }
 
-  present = noting(edit troubles, () => read<PresentWorld>(present_world_file(seed)))
-  numbers = noting(edit troubles, () => saved_worlds(seed)) else []
+  present = noting(edit damage, () => read<PresentWorld>(present_world_file(seed)))
+  numbers = noting(edit damage, () => saved_worlds(seed)) else []
   var entries = Map<WorldNumber, Frozen<Saved>>()
   for number in numbers {
-    saved = noting(edit troubles, () => read<Saved>(world_file(seed, number))) else continue
+    saved = noting(edit damage, () => read<Saved>(world_file(seed, number))) else continue
     entries[number] = Frozen.of(saved)
   }
 
-  (Journey.resume(seed, world else present?.number else 1, entries), troubles.first())
+  (Journey.resume(seed, world else present?.number else 1, entries), damage.first())
 }
 
+// Whatever keeps a file from being read counts as damage, since the game goes on without it.
 fn noting<T: Owned>(
-  edit troubles: List<Trouble>,
-  work: fn() -> T? fails Trouble | io.Error | settings.Invalid,
+  edit damage: List<Damage>,
+  work: fn() -> T? fails Damage | io.Error | settings.Invalid,
 ) -> T? {
   work() catch e {
-    troubles.push(Trouble { message: "{e}" })
+    damage.push(Damage { message: "{e}" })
     none
   }
 }
 
 // The seed of the voyage that has walks saved in the most worlds, and among those the lowest.
-fn largest_voyage(edit troubles: List<Trouble>) -> u32? {
+fn largest_voyage(edit damage: List<Damage>) -> u32? {
   var voyages = List<(u32, Int)>()
-  for number in try noting(edit troubles, () => numbered_names(folder(), "seed-")) {
+  for number in try noting(edit damage, () => numbered_names(folder(), "seed-")) {
     seed = u32.of(number) else continue
-    worlds = noting(edit troubles, () => {
+    worlds = noting(edit damage, () => {
       saved_worlds(seed) catch io.Error { reason: :not_folder, .. } { none }
     }) else continue
 
@@ -171,14 +172,14 @@ fn unsealed<T: Bytes<Anywhere>>(file: Path, contents: [u8]) -> T {
     return value
   }
 
-  fail Trouble { message: "{file.display()}: it's damaged" }
+  fail Damage { message: "{file.display()}: it's damaged" }
 }
 
-pub fn impossible(seed: u32, number: WorldNumber) -> Trouble {
-  file = world_file(seed, number) catch e { return Trouble { message: "{e}" } }
-  Trouble { message: "{file.display()}: it has a walk or a record that's impossible in its world" }
+pub fn impossible(seed: u32, number: WorldNumber) -> Damage {
+  file = world_file(seed, number) catch e { return Damage { message: "{e}" } }
+  Damage { message: "{file.display()}: it has a walk or a record that's impossible in its world" }
 }
 
-pub Trouble is Shown {
+pub Damage is Shown {
   fn text(self) -> LogLine { system.unquoted_line(@message) }
 }

@@ -47,7 +47,7 @@ test "the logbook is under the home folder if XDG_STATE_HOME is unset or empty" 
 
 test "with no home folder either, it says so" {
   Env.vars = Map()
-  expect resume(:last, none).1 is some(trouble) and trouble.message.contains("HOME")
+  expect resume(:last, none).1 is some(damage) and damage.message.contains("HOME")
 }
 
 test "an unused seed is found even if the one that's drawn is taken, and is the last short one" {
@@ -99,9 +99,9 @@ test "she comes back to the last seed, or else the largest voyage, and only with
   if last_seed is :folder { Fs.folders[file] = true }
 
   if voyages.is_empty() { Random.below.answer_next(77) }
-  (journey, trouble) = resume(:last, none)
+  (journey, damage) = resume(:last, none)
   expect journey.game.seed == ((if last_seed is :sound { last } else { largest?.0 }) else 77)
-  expect (trouble is none) == (last_seed is :sound | :missing)
+  expect (damage is none) == (last_seed is :sound | :missing)
 }
 
 test "a file with any byte changed or its end cut off is refused, and isn't saved over" {
@@ -111,8 +111,8 @@ test "a file with any byte changed or its end cut off is refused, and isn't save
   for at, byte in sound {
     for damaged in [copy sound[..at], sound[..at] + [byte ^ 1] + sound[at + 1..]] {
       Fs.files[file] = damaged
-      expect resume(:with_seed(1), none).1 == Trouble { message: "{file}: it's damaged" }
-      expect save_walk(1, "R") fails Trouble { .. }
+      expect resume(:with_seed(1), none).1 == Damage { message: "{file}: it's damaged" }
+      expect save_walk(1, "R") fails Damage { .. }
       expect Fs.files[file] == damaged
     }
   }
@@ -128,7 +128,7 @@ test "an impossible walk or record isn't played or saved over" {
   Fs.files[first_world] = contents
   (journey, _) = resume(:with_seed(1), none)
   expect journey.impossible == 1 and journey.game == Game.new(1, 1) and journey.total_stars() == 0
-  expect save_walk(1, "R") fails Trouble { .. }
+  expect save_walk(1, "R") fails Damage { .. }
   expect Fs.files[first_world] == contents
 }
 
@@ -144,8 +144,8 @@ test "a logbook that the first version wrote still opens" {
     Fs.files[file] = codec.from_hex(hex) else panic("it's hex")
   }
 
-  (journey, trouble) = resume(:last, none)
-  expect trouble is none and journey.game.seed == 1 and journey.game.diary == diary_of("RRRR")
+  (journey, damage) = resume(:last, none)
+  expect damage is none and journey.game.seed == 1 and journey.game.diary == diary_of("RRRR")
 }
 
 test "a walk and a record that retraced their loops in the first version come back as they were" {
@@ -157,8 +157,8 @@ test "a walk and a record that retraced their loops in the first version come ba
       + "a5e0"
   ) else panic("it's hex")
 
-  (resumed, trouble) = resume(:with_seed(1), none)
-  expect trouble is none and resumed.game.diary == diary_of("RRULDU")
+  (resumed, damage) = resume(:with_seed(1), none)
+  expect damage is none and resumed.game.diary == diary_of("RRULDU")
   expect resumed.records[1].game.diary == diary_of("RRLRLL{shortest_moves}")
 
   // It can be saved over, and her retracing from now on isn't taken for that version's.

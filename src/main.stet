@@ -4,6 +4,7 @@
 import cli
 import io
 import screen_io { ScreenIo }
+import system
 import tasks
 import terminal
 import extra/term_ui as ui
@@ -37,7 +38,7 @@ fn run_view(edit journey: Journey) -> ui.Ending {
   options = ui.Options { uses_mouse: false, redraw_on: autosave.attempted }
   ui.run(edit journey, options, (edit draft, edit provider) => with ui.View = edit provider {
     autosave.post(edit draft)
-    view.show(edit draft, is_saved: Outbox.trouble() is none)
+    view.show(edit draft, is_saved: Outbox.why_not_saved() is none)
   })
 }
 
@@ -69,11 +70,13 @@ pub fn main() -> u8 {
       return io.report(1, "pendulum: can't use the terminal: {e}")
     }
 
-    trouble = Outbox.trouble()
-    if trouble is some(reason) { Log.line("pendulum: not saved: {reason}") }
+    reason = Outbox.why_not_saved()
+    if reason is some(text) {
+      Log.line("pendulum: not saved: {system.unquoted_line(text)}")
+    }
 
     match ending {
-      :quit => if trouble is none { 0 } else { 1 }
+      :quit => if reason is none { 0 } else { 1 }
       :interrupted => 130  // as a shell reports Ctrl-C
     }
   }
