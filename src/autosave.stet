@@ -28,7 +28,7 @@ pub shared port Outbox = Unsaved {
   add,
   stop,
   is_stopped,
-  is_due,
+  can_suspend,
   begin_attempt,
   seen_in,
   mark_saved,
@@ -89,11 +89,20 @@ fn Unsaved.stop(edit self, damage: Damage) { @damage = @damage else damage }
 fn Unsaved.is_stopped(self) -> Bool { @damage is not none }
 
 fn Unsaved.is_due(self) -> Bool {
-  @is_saving or (not @is_stopped() and (@is_place_due or not @changes.is_empty()))
+  not @is_stopped() and (@is_place_due or not @changes.is_empty())
+}
+
+// All is saved, or else it's known that it can't be, so Ctrl-Z has nothing to wait for.
+fn Unsaved.can_suspend(self) -> Bool {
+  (not @is_saving and not @is_due()) or @why_not_saved() is not none
 }
 
 // The changes are taken out, so that what she does while they're written is a change of its own.
 fn Unsaved.begin_attempt(edit self) -> (Place?, List<Change>)? {
+  // Two attempts could write one world's walks in the wrong order. They never overlap, because
+  // `keep_saving` makes one at a time, and `finish` is only called once that has returned.
+  require not @is_saving
+
   if not @is_due() { return none }
 
   @is_saving = true
@@ -151,7 +160,7 @@ pub fn keep_saving() {
   as_cleanup(save)
 }
 
-// Saves whatever hasn't been saved yet.
+// Saves whatever hasn't been saved yet. `keep_saving` has to have returned.
 pub fn finish(edit journey: Journey) {
   post(edit journey)
   as_cleanup(save)
@@ -200,10 +209,7 @@ pub SavesFirst is ScreenIo {
   forward size, palette, is_full_screen, hold, release, draw, write, read, wait_for_resize
 
   fn suspend(self) -> ScreenIo.suspend {
-    _ = attempted.wait_until(time_to_suspend, () => {
-      not Outbox.is_due() or Outbox.why_not_saved() is not none
-    })
-
+    _ = attempted.wait_until(time_to_suspend, () => Outbox.can_suspend())
     ScreenIo.suspend()
   }
 }
