@@ -79,8 +79,11 @@ fn Unsaved.add(edit self, place: Place, changes: [Change]) {
   if place != @place or not changes.is_empty() { (@place, @is_place_due) = (place, true) }
   for change in changes {
     number = change.entry.game.number
-    has_stepped = change.has_stepped or @changes.get(number)?.has_stepped == true
-    @changes[number] = Change { ..change, has_stepped }
+    @changes[number] = if @changes.get(number) is some(earlier) {
+      earlier.followed_by(change)
+    } else {
+      change
+    }
   }
 }
 
@@ -117,14 +120,18 @@ fn Unsaved.mark_saved(edit self, change: Change) {
   @seen[change.entry.game.number] = [change.entry.game.diary]
 }
 
-// Keeps a change that failed for the next attempt, unless there's a later one, which gets its step.
+// Keeps a change that failed for the next attempt.
 fn Unsaved.put_back(edit self, change: Change) {
   game = change.entry.game
-  edit latest = @changes.get_or_insert(game.number, change)
-  if change.has_stepped {
-    latest.has_stepped = true
+  @changes[game.number] = if @changes.get(game.number) is some(later) {
+    change.followed_by(later)
   } else {
-    // It may have been written all the same, and mustn't then be taken for another game's walk.
+    change
+  }
+
+  // It may have been written all the same, and mustn't then be taken for another game's walk. After
+  // a step that doesn't matter, since the next attempt replaces any walk.
+  if change.kind is :without_step {
     @seen[game.number] = @seen_in(game.number)
     @seen[game.number].push_unique(game.diary)
   }

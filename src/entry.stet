@@ -10,14 +10,27 @@ import ./records { Record, is_as_good }
 
 pub data Entry { game: Game, record: Record? }
 
-// An entry that has to be saved, and whether she has taken a step there since the last time. That's
-// so even if she has then started the world again.
-pub data Change { entry: Entry, has_stepped: Bool }
+// Whether she has taken a step in a world since it was last saved. Showing the guide, say, changes
+// a walk without one.
+pub type ChangeKind = with_step | without_step
+
+// An entry that has to be saved.
+pub data Change { entry: Entry, kind: ChangeKind }
 
 // Only the steps are saved, so whatever is read has to be played again by the rules.
 pub data Saved { walk: Diary, record: Diary? }
 
 pub Saved is Bytes { is_saved = true }
+
+// A step counts until it's saved, even if she has then started the world again.
+pub fn ChangeKind.followed_by(self, later: ChangeKind) -> ChangeKind {
+  if self is :with_step { :with_step } else { later }
+}
+
+// Two changes to one world, as one.
+pub fn Change.followed_by(self, take later: Change) -> Change {
+  Change { kind: @kind.followed_by(later.kind), entry: later.entry }
+}
 
 pub fn Entry.saved(self) -> Saved {
   Saved { walk: @game.diary, record: @record.map(record => record.game.diary) }
@@ -66,12 +79,16 @@ pub fn Change.saved_over(self, earlier: Saved, seen: [Diary]) -> Saved? {
 
   claim if result is some(saved) {
     saved.walk
-      == if @has_stepped or seen.has(earlier.walk) { @entry.game.diary } else { earlier.walk }
+      == if @kind is :with_step or seen.has(earlier.walk) {
+        @entry.game.diary
+      } else {
+        earlier.walk
+      }
   }
 
   theirs = try earlier.played(@entry.game)
   Entry {
-    game: if @has_stepped or seen.has(earlier.walk) { @entry.game } else { theirs.game },
+    game: if @kind is :with_step or seen.has(earlier.walk) { @entry.game } else { theirs.game },
     record: records.better(theirs.record, @entry.record),
   }.saved()
 }

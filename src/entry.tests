@@ -11,16 +11,25 @@ test "the later walk stays if it has a new step, and the better record does, who
   (mine, theirs) = each((shortest_moves, longer_moves), (longer_moves, shortest_moves))
   entry = Saved { walk: diary_of("RR"), record: diary_of(mine) }.played(Game.new(1, 1))
     else panic("it's possible")
-  change = Change { entry, has_stepped: each(true, false) }
+  change = Change { entry, kind: each(ChangeKind.all) }
   expect change.saved_over(Saved { walk: diary_of(theirs), record: diary_of(theirs) }, [Diary {}])
     == Saved {
-      walk: diary_of(if change.has_stepped { "RR" } else { theirs }),
+      walk: diary_of(if change.kind is :with_step { "RR" } else { theirs }),
       record: diary_of(shortest_moves),
     }
 }
 
 test "nothing is saved over an impossible walk" {
   entry = Entry { game: Game.new(1, 1), record: none }
-  change = Change { entry, has_stepped: each(true, false) }
+  change = Change { entry, kind: each(ChangeKind.all) }
   expect change.saved_over(Saved { walk: diary_of("L"), record: none }, [diary_of("L")]) is none
+}
+
+test "two changes to a world come to the later walk, with a step if either has one" {
+  (first, second) = (each(ChangeKind.all), each(ChangeKind.all))
+  home = Entry { game: Game.new(1, 1), record: none }
+  walked =
+    Saved { walk: diary_of("RR"), record: none }.played(home.game) else panic("it's possible")
+  both = Change { entry: walked, kind: first }.followed_by(Change { entry: home, kind: second })
+  expect both.entry == home and (both.kind is :with_step) == [first, second].has(:with_step)
 }

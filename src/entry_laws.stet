@@ -34,7 +34,12 @@ pub fn a_second_game_loses_no_record(
   start: Game,
 ) -> Entry? {
   proved require mine.entry.is_in_world_of(start), theirs.is_in_world_of(start)
-  spec kept = if mine.has_stepped or seen.has(theirs.game.diary) { mine.entry } else { theirs }
+  spec kept = if mine.kind is :with_step or seen.has(theirs.game.diary) {
+    mine.entry
+  } else {
+    theirs
+  }
+
   claim result is some(back)
     and is_equal_walk(back.game, kept.game)
     and is_as_good(back.record, mine.entry.record)

@@ -1,7 +1,7 @@
 // The game in each world that she has visited. This module knows nothing about the screen.
 part journey_laws
 
-import ./entry { Change, Entry, Saved }
+import ./entry { Change, ChangeKind, Entry, Saved }
 import ./game { Diary, Game, goes_on_from, is_back_on, is_same_walk, pose_at }
 import ./planet { Move }
 import ./records { Record, is_as_good }
@@ -35,9 +35,7 @@ pub type Journey {
   // A world whose entry turned out to be impossible, and was left out.
   pub readonly impossible: WorldNumber? = none,
   // The worlds whose walks have changed since `take_changes`.
-  changed: Set<WorldNumber> = Set(),
-  // Those where she has taken a step since then.
-  stepped: Set<WorldNumber> = Set(),
+  changed: Map<WorldNumber, ChangeKind> = Map(),
 }
   claim every number, other in @waiting { other.number == number and other.seed == @game.seed }
   claim every _, other in @waiting { other.spyglass is none and other.guide is none }
@@ -117,10 +115,9 @@ fn Journey.play_back(edit self, number: WorldNumber, saved: Saved) {
 // The entries that have to be saved. The others are left out, as another game may have changed
 // them.
 pub fn Journey.take_changes(edit self) -> List<Change> {
-  stepped = replace(edit @stepped, Set())
-  replace(edit @changed, Set()).keys().map(number => {
+  replace(edit @changed, Map()).map((number, kind) => {
     game = @game_in(number) else panic("she has been in any world that has changed")
-    Change { entry: Entry { game, record: @records.get(number) }, has_stepped: stepped.has(number) }
+    Change { entry: Entry { game, record: @records.get(number) }, kind }
   })
 }
 
@@ -194,8 +191,8 @@ pub fn Journey.obey(edit self, command: Command) {
 
   // Only a step, by hand or by retracing, lets it replace a walk that this game hasn't seen.
   claim every number: WorldNumber {
-    @stepped.has(number)
-      == ((old @stepped).has(number)
+    (@changed.get(number) == :with_step)
+      == ((old @changed).get(number) == :with_step
         or (number == before.number
           and (command is :steer(_) | :retrace)
           and @game.steps > before.steps))
@@ -242,8 +239,13 @@ pub fn Journey.obey(edit self, command: Command) {
   }
 
   if @game.number == number and @game.diary != diary {
-    @changed.add(number)
-    if @game.steps > diary.steps.size { @stepped.add(number) }
+    kind: ChangeKind = if @game.steps > diary.steps.size { :with_step } else { :without_step }
+    @changed[number] = if @changed.get(number) is some(earlier) {
+      earlier.followed_by(kind)
+    } else {
+      kind
+    }
+
     @keep_record()
   }
 }
