@@ -189,7 +189,7 @@ fn save_place(place: Place) -> Failure? {
 
 fn save_change(change: Change) -> Failure? {
   seen = Outbox.seen_in(change.entry.game.number)
-  failure = write(() => if logbook.save_change(change, seen) { Outbox.mark_saved(change) })
+  failure = write(() => if logbook.save_change(change, seen) is :hers { Outbox.mark_saved(change) })
   if failure is not none { Outbox.put_back(change) }
   failure
 }

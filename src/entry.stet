@@ -22,6 +22,11 @@ pub data Saved { walk: Diary, record: Diary? }
 
 pub Saved is Bytes { is_saved = true }
 
+// Whose walk is in the logbook after a save: this game's, or a different one that another saved.
+pub type WhoseWalk = hers | theirs
+
+pub data Merged { saved: Saved, whose: WhoseWalk }
+
 // A step counts until it's saved, even if she has then started the world again.
 pub fn ChangeKind.followed_by(self, later: ChangeKind) -> ChangeKind {
   if self is :with_step { :with_step } else { later }
@@ -70,15 +75,15 @@ pub fn Saved.played(self, in_world_of: Game) -> Entry? {
 // What to save in place of `earlier`, which another game may have written. `seen` has the walks
 // that this game could have left there. The better record stays, whichever walk does. Returns none
 // if `earlier` is impossible, since it mustn't be replaced then.
-pub fn Change.saved_over(self, earlier: Saved, seen: [Diary]) -> Saved? {
+pub fn Change.saved_over(self, earlier: Saved, seen: [Diary]) -> Merged? {
   spec world = @entry.game.stage.offer.world
   claim (result is not none) == earlier.is_possible_in(world)
-  claim if result is some(saved) and @entry.is_in_world_of(@entry.game) {
-    saved.is_possible_in(world)
+  claim if result is some(merged) and @entry.is_in_world_of(@entry.game) {
+    merged.saved.is_possible_in(world)
   }
 
-  claim if result is some(saved) {
-    saved.walk
+  claim if result is some(merged) {
+    merged.saved.walk
       == if @kind is :with_step or seen.has(earlier.walk) {
         @entry.game.diary
       } else {
@@ -86,9 +91,25 @@ pub fn Change.saved_over(self, earlier: Saved, seen: [Diary]) -> Saved? {
       }
   }
 
-  theirs = try earlier.played(@entry.game)
-  Entry {
-    game: if @kind is :with_step or seen.has(earlier.walk) { @entry.game } else { theirs.game },
-    record: records.better(theirs.record, @entry.record),
-  }.saved()
+  claim if result is some(merged) {
+    (merged.whose is :hers) == (merged.saved.walk == @entry.game.diary)
+  }
+
+  other = try earlier.played(@entry.game)
+  whose = @whose_walk_stays(earlier.walk, seen)
+  kept = Entry {
+    game: if whose is :hers { @entry.game } else { other.game },
+    record: records.better(other.record, @entry.record),
+  }
+
+  Merged { saved: kept.saved(), whose }
+}
+
+// If another game has saved the very walk that she has, that counts as hers.
+fn Change.whose_walk_stays(self, earlier: Diary, seen: [Diary]) -> WhoseWalk {
+  if @kind is :with_step or seen.has(earlier) or earlier == @entry.game.diary {
+    :hers
+  } else {
+    :theirs
+  }
 }

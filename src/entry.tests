@@ -12,11 +12,19 @@ test "the later walk stays if it has a new step, and the better record does, who
   entry = Saved { walk: diary_of("RR"), record: diary_of(mine) }.played(Game.new(1, 1))
     else panic("it's possible")
   change = Change { entry, kind: each(ChangeKind.all) }
-  expect change.saved_over(Saved { walk: diary_of(theirs), record: diary_of(theirs) }, [Diary {}])
-    == Saved {
-      walk: diary_of(if change.kind is :with_step { "RR" } else { theirs }),
-      record: diary_of(shortest_moves),
-    }
+  merged = change.saved_over(Saved { walk: diary_of(theirs), record: diary_of(theirs) }, [Diary {}])
+  expect (merged?.whose == :hers) == (change.kind is :with_step)
+  expect merged?.saved == Saved {
+    walk: diary_of(if change.kind is :with_step { "RR" } else { theirs }),
+    record: diary_of(shortest_moves),
+  }
+}
+
+test "a walk that this game hasn't seen is hers if it's the one that she has" {
+  saved = Saved { walk: Diary { is_guided: true }, record: none }
+  entry = saved.played(Game.new(1, 1)) else panic("it's possible")
+  expect Change { entry, kind: :without_step }.saved_over(saved, [Diary {}])
+    == Merged { saved, whose: :hers }
 }
 
 test "nothing is saved over an impossible walk" {

@@ -45,7 +45,7 @@ pub fn a_second_game_loses_no_record(
     and is_as_good(back.record, mine.entry.record)
     and is_as_good(back.record, theirs.record)
 
-  again = try (try mine.saved_over(theirs.saved(), seen)).played(start)
+  again = try (try mine.saved_over(theirs.saved(), seen)).saved.played(start)
   proof the_diary_tells_all(again.game, kept.game)
   again
 }

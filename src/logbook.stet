@@ -10,7 +10,7 @@ import crc
 import io
 import settings
 import system
-import ./entry { Change, Saved }
+import ./entry { Change, Merged, Saved, WhoseWalk }
 import ./game { Diary }
 import ./journey { Journey }
 import ./voyage { WorldNumber }
@@ -125,25 +125,25 @@ fn read<T: Bytes<Anywhere> + Owned>(file: Path) -> T? {
   unsealed<T>(file, contents)
 }
 
-// Saves it as `Change.saved_over` says, and returns false if another game's walk has stayed.
-pub fn save_change(change: Change, seen: [Diary]) -> Bool {
+// Saves it as `Change.saved_over` says.
+pub fn save_change(change: Change, seen: [Diary]) -> WhoseWalk {
   game = change.entry.game
   io.make_folders(voyage_folder(game.seed))
   file = world_file(game.seed, game.number)
-  var has_her_walk = false
+  var whose = WhoseWalk.hers
   io.update(file, wait: wait_for_turn, contents => {
-    saved = if contents is some(earlier) {
+    merged = if contents is some(earlier) {
       change.saved_over(unsealed<Saved>(file, earlier), seen)
         else fail impossible(game.seed, game.number)
     } else {
-      change.entry.saved()
+      Merged { saved: change.entry.saved(), whose: :hers }
     }
 
-    has_her_walk = saved.walk == game.diary
-    sealed(saved)
+    whose = merged.whose
+    sealed(merged.saved)
   })
 
-  has_her_walk
+  whose
 }
 
 pub fn save_place(place: Place) {

@@ -15,7 +15,7 @@ fn save_changes(edit journey: Journey) {
   for change in journey.take_changes() {
     game = change.entry.game
     earlier = read<Saved>(world_file(game.seed, game.number))
-    expect save_change(change, [earlier?.walk else Diary {}])
+    expect save_change(change, [earlier?.walk else Diary {}]) is :hers
   }
 }
 
