@@ -124,7 +124,7 @@ fn Unsaved.mark_saved(edit self, change: Change) {
 fn Unsaved.put_back(edit self, change: Change) {
   game = change.entry.game
   @changes[game.number] = if @changes.get(game.number) is some(later) {
-    change.followed_by(later)
+    change.followed_by(copy later)
   } else {
     change
   }
