@@ -70,7 +70,7 @@ fn place_of(journey: Journey) -> Place {
 }
 
 fn damage_in(journey: Journey) -> Damage? {
-  logbook.impossible(journey.game.seed, try journey.impossible)
+  logbook.impossible(journey.game.seed, try journey.backlog.impossible)
 }
 
 fn Unsaved.add(edit self, place: Place, changes: [Change]) {

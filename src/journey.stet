@@ -1,6 +1,7 @@
 // The game in each world that she has visited. This module knows nothing about the screen.
 part journey_laws
 
+import ./backlog { Backlog }
 import ./entry { Change, ChangeKind, Entry, Saved }
 import ./game { Diary, Game, goes_on_from, is_back_on, is_same_walk, pose_at }
 import ./planet { Move }
@@ -29,17 +30,13 @@ pub type Journey {
   // The games in the other worlds. They're frozen because the screen copies a Journey at every key.
   waiting: Map<WorldNumber, Frozen<Game>> = Map(),
   pub readonly records: Map<WorldNumber, Record> = Map(),
-  // The logbook's entries that haven't been played back yet. That means making each one's world,
-  // which is too slow to do for all of them at the start.
-  unread: Map<WorldNumber, Frozen<Saved>> = Map(),
-  // A world whose entry turned out to be impossible, and was left out.
-  pub readonly impossible: WorldNumber? = none,
+  pub readonly backlog: Backlog = Backlog(Map()),
   // The worlds whose walks have changed since `take_changes`.
   changed: Map<WorldNumber, ChangeKind> = Map(),
 }
   claim every number, other in @waiting { other.number == number and other.seed == @game.seed }
   claim every _, other in @waiting { other.spyglass is none and other.guide is none }
-  claim every number, _ in @unread {
+  claim every number, _ in @backlog.unread {
     number != @game.number and not @waiting.has(number) and not @records.has(number)
   }
   // A record is a finish of that very world, and never gets worse.
@@ -69,46 +66,35 @@ pub fn Journey.resume(
   claim result.game.spyglass is none and result.game.guide is none
   claim not result.is_asking and result.chosen is none
 
-  present = entries.swap_remove(number)
-  var journey = Journey { game: Game.new(seed, number), unread: entries }
-  if present is some(saved) { journey.play_back(number, saved.value) }
+  var backlog = Backlog(entries)
+  entry = backlog.play_back(seed, number) else Entry { game: Game.new(seed, number), record: none }
+  var journey = Journey { game: entry.game, backlog }
+  if entry.record is some(best) { journey.records[number] = best }
   journey
 }
-
-pub fn Journey.has_unread(self) -> Bool { not @unread.is_empty() }
 
 // Plays back one more of the logbook's entries.
 pub fn Journey.read_next(edit self) {
   claim identical(@game, old @game) and @keeps_every_walk_of(old self)
-  claim @unread.size == max(old @unread.size - 1, 0)
+  claim @backlog.unread.size == max(old @backlog.unread.size - 1, 0)
 
-  if @unread.keys().first() is some(number) { @read(number) }
+  if @backlog.unread.keys().first() is some(number) { @read(number) }
 }
 
 fn Journey.read(edit self, number: WorldNumber) {
   claim identical(@game, old @game) and @keeps_every_walk_of(old self)
-  claim if (old @unread).get(number) is some(saved) {
+  claim if (old @backlog.unread).get(number) is some(saved) {
     if @waiting.get(number) is some(game) {
       game.diary == saved.walk
     } else {
-      @impossible == number
+      @backlog.impossible == number
     }
   } else {
     identical(@waiting, old @waiting)
   }
 
-  if @unread.swap_remove(number) is some(saved) { @play_back(number, saved.value) }
-}
-
-fn Journey.play_back(edit self, number: WorldNumber, saved: Saved) {
-  proved require not @unread.has(number) and not @records.has(number)
-
-  Entry { game, record } = saved.played(Game.new(@game.seed, number)) else {
-    @impossible = number
-    return
-  }
-
-  if number == @game.number { @game = game } else { @waiting[number] = Frozen.of(game) }
+  Entry { game, record } = @backlog.play_back(@game.seed, number) else return
+  @waiting[number] = Frozen.of(game)
   if record is some(best) { @records[number] = best }
 }
 
@@ -125,7 +111,7 @@ pub fn Journey.take_changes(edit self) -> List<Change> {
 pub fn Journey.walks(self) -> Map<WorldNumber, Diary> {
   var walks = Map.of_pairs([(@game.number, @game.diary)])
   for number, other in @waiting { walks[number] = other.diary }
-  for number, saved in @unread { walks[number] = saved.walk }
+  for number, saved in @backlog.unread { walks[number] = saved.walk }
   walks
 }
 
@@ -141,16 +127,20 @@ pub fn Journey.listed_worlds(self) -> List<WorldNumber> {
   if @chosen is some(number) { numbers.push(number) }
   for number in 1..=voyage.charted_worlds { numbers.push(number) }
   for number, other in @waiting {
-    if other.steps > 0 or @records.has(number) { numbers.push(number) }
+    if is_worth_listing(other.diary, has_record: @records.has(number)) { numbers.push(number) }
   }
 
-  for number, saved in @unread {
-    if not saved.walk.steps.is_empty() or saved.record is not none { numbers.push(number) }
+  for number, saved in @backlog.unread {
+    if is_worth_listing(saved.walk, has_record: saved.record is not none) { numbers.push(number) }
   }
 
   numbers.sort()
   numbers.dedup()
   numbers
+}
+
+fn is_worth_listing(walk: Diary, has_record: Bool) -> Bool {
+  not walk.steps.is_empty() or has_record
 }
 
 pub fn Journey.total_stars(self) -> Int { @records.values().sum(record => Int(record.stars())) }
@@ -180,7 +170,7 @@ pub fn Journey.obey(edit self, command: Command) {
   }
 
   claim if (old self).game_in(@game.number) is none {
-    @begins_from((old @unread).get(@game.number)?.value)
+    @begins_from((old @backlog.unread).get(@game.number)?.value)
   }
 
   // A walk is saved again just if she has changed it, and each finish counts toward the record.
@@ -201,7 +191,7 @@ pub fn Journey.obey(edit self, command: Command) {
   claim if is_changed(before, @game) { is_as_good(@records.get(@game.number), Record.of(@game)) }
 
   // Nothing is saved while a command runs, so none may play back more than one of the entries.
-  claim @unread.size >= old @unread.size - 1
+  claim @backlog.unread.size >= old @backlog.unread.size - 1
 
   // Only a restart asks, and only the very next command can say yes.
   claim @is_asking
@@ -269,7 +259,7 @@ fn has_walk_to_lose(game: Game) -> Bool { game.steps > 0 and not game.is_finishe
 fn Journey.travel(edit self, change: Int) {
   claim @keeps_every_walk_of(old self) and @game.seed == old @game.seed
   claim if (old self).game_in(@game.number) is none {
-    @begins_from((old @unread).get(@game.number)?.value)
+    @begins_from((old @backlog.unread).get(@game.number)?.value)
   }
 
   sum = @game.number.checked_add(change) else return

@@ -25,17 +25,19 @@ fn entries(walks: [(WorldNumber, Str)]) -> Map<WorldNumber, Frozen<Saved>> {
 
 test "a saved walk is played back when she needs it, and no sooner" {
   var journey = Journey.resume(1, 2, entries([(1, shortest_moves), (2, "RRR")]))
-  expect journey.game.steps == 3 and journey.has_unread()
+  expect journey.game.steps == 3 and not journey.backlog.is_empty()
   if each(true, false) { journey.obey(:travel(-1)) } else { journey.read_next() }
-  expect journey.game_in(1)?.steps == 8 and journey.total_stars() == 3 and not journey.has_unread()
-  expect journey.take_changes().is_empty() and journey.impossible is none
+  expect journey.game_in(1)?.steps == 8
+    and journey.total_stars() == 3
+    and journey.backlog.is_empty()
+  expect journey.take_changes().is_empty() and journey.backlog.impossible is none
 }
 
 test "an impossible walk is left out, and she keeps the others" {
   var journey = Journey.resume(1, each(1, 2, 3), entries([(1, "L"), (2, "RRR")]))
-  while journey.has_unread() { journey.read_next() }
+  while not journey.backlog.is_empty() { journey.read_next() }
   journey.obey(:travel(1 - journey.game.number))
-  expect journey.impossible == 1 and journey.game == Game.new(1, 1)
+  expect journey.backlog.impossible == 1 and journey.game == Game.new(1, 1)
   expect journey.game_in(2)?.steps == 3
 }
 

@@ -15,7 +15,7 @@ spec fn Journey.keeps_every_walk_of(self, earlier: Journey) -> Bool {
 spec fn Journey.begins_from(self, saved: Saved?) -> Bool {
   is_at_home = @game.state == @game.world().start() and @game.steps == 0
   entry = saved else return is_at_home
-  @game.diary == entry.walk or (@impossible == @game.number and is_at_home)
+  @game.diary == entry.walk or (@backlog.impossible == @game.number and is_at_home)
 }
 
 spec fn is_changed(before: Game, after: Game) -> Bool {

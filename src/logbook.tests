@@ -127,7 +127,9 @@ test "an impossible walk or record isn't played or saved over" {
   )
   Fs.files[first_world] = contents
   (journey, _) = resume(:with_seed(1), none)
-  expect journey.impossible == 1 and journey.game == Game.new(1, 1) and journey.total_stars() == 0
+  expect journey.backlog.impossible == 1
+    and journey.game == Game.new(1, 1)
+    and journey.total_stars() == 0
   expect save_walk(1, "R") fails Damage { .. }
   expect Fs.files[first_world] == contents
 }
@@ -206,7 +208,7 @@ test "whatever she does, she comes back to the same walks and to the best finish
         save_changes(edit journey)
         save_place(Place { seed: 1, world: at + 1 })
         before = replace(edit journey, resume(:last, none).0)
-        while journey.has_unread() { journey.read_next() }
+        while not journey.backlog.is_empty() { journey.read_next() }
         for number in 1..=2 { expect walk_in(journey, number) == walk_in(before, number) }
       }
     }

@@ -135,7 +135,7 @@ test "the page appears once every walk has been played back, and keeps what she 
   waiting = display.press(keys)
   expect says(waiting, "Reading the logbook") and not says(waiting, "in all")
 
-  while display.journey.has_unread() {
+  while not display.journey.backlog.is_empty() {
     display.session.advance(view.read_interval)
     _ = display.text()
   }
@@ -148,5 +148,7 @@ test "keys don't wait for the page" {
   (keys, title) = each(("bb", "World 9:"), ("bss\r", "World 12:"))
   var display = Display(unread_voyage(), (80, 24))
   screen = display.press(keys)
-  expect says(screen, title) and not says(screen, "Reading") and display.journey.has_unread()
+  expect says(screen, title)
+    and not says(screen, "Reading")
+    and not display.journey.backlog.is_empty()
 }

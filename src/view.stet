@@ -76,7 +76,7 @@ const page_keys: [(Str, Str); 4] = [
 pub fn show(edit journey: Journey, is_saved: Bool = true) {
   ui.column(height: :fill, style: Style { color: palette.stone, background: palette.sky }, () => {
     title_bar(journey.game, is_saved)
-    if journey.chosen is some(chosen) and not journey.has_unread() {
+    if journey.chosen is some(chosen) and journey.backlog.is_empty() {
       page.show(journey, chosen)
       key_line(page_keys, gap: 3)
     } else {
@@ -86,14 +86,14 @@ pub fn show(edit journey: Journey, is_saved: Bool = true) {
   })
 
   handle_keys(edit journey)
-  if journey.has_unread() and ui.every("read", read_interval) { read_on(edit journey) }
+  if not journey.backlog.is_empty() and ui.every("read", read_interval) { read_on(edit journey) }
 }
 
 fn read_on(edit journey: Journey) {
   began = Clock.monotonic()
   journey.read_next()
   while journey.chosen is not none
-      and journey.has_unread()
+      and not journey.backlog.is_empty()
       and Clock.monotonic() - began < read_time_for_page {
     // This lets her walk be saved meanwhile, and is false once a signal is ending the game.
     if not tasks.yield_now() { return }
