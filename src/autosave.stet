@@ -5,7 +5,7 @@ import settings
 import tasks
 import ./entry { Change }
 import ./game { Diary }
-import ./journey { Journey }
+import ./sitting { Sitting }
 import ./logbook { Damage, Place }
 import ./voyage { WorldNumber }
 
@@ -58,19 +58,19 @@ pub type Unsaved {
     if old @damage is not none and not old @is_saving { @damage == old @damage and not @is_saving }
   }
 
-// The journey is as it was read from the logbook.
-pub fn Unsaved.new(journey: Journey, damage: Damage?) -> Unsaved {
+// The sitting is as it was read from the logbook.
+pub fn Unsaved.new(sitting: Sitting, damage: Damage?) -> Unsaved {
   var seen = Map<WorldNumber, List<Diary>>()
-  for number, walk in journey.walks() { seen[number] = [walk] }
-  Unsaved { place: place_of(journey), seen, damage: damage else damage_in(journey) }
+  for number, walk in sitting.walks() { seen[number] = [walk] }
+  Unsaved { place: place_of(sitting), seen, damage: damage else damage_in(sitting) }
 }
 
-fn place_of(journey: Journey) -> Place {
-  Place { seed: journey.game.seed, world: journey.game.number }
+fn place_of(sitting: Sitting) -> Place {
+  Place { seed: sitting.journey.game.seed, world: sitting.journey.game.number }
 }
 
-fn damage_in(journey: Journey) -> Damage? {
-  logbook.impossible(journey.game.seed, try journey.backlog.impossible)
+fn damage_in(sitting: Sitting) -> Damage? {
+  logbook.impossible(sitting.journey.game.seed, try sitting.backlog.impossible)
 }
 
 fn Unsaved.add(edit self, place: Place, changes: [Change]) {
@@ -150,9 +150,9 @@ fn Unsaved.why_not_saved(self) -> Text? {
 }
 
 // Hands over what has changed, to be saved soon.
-pub fn post(edit journey: Journey) {
-  Outbox.add(place_of(journey), journey.take_changes())
-  if damage_in(journey) is some(damage) { Outbox.stop(damage) }
+pub fn post(edit sitting: Sitting) {
+  Outbox.add(place_of(sitting), sitting.take_changes())
+  if damage_in(sitting) is some(damage) { Outbox.stop(damage) }
 }
 
 // Runs until it's canceled.
@@ -168,8 +168,8 @@ pub fn keep_saving() {
 }
 
 // Saves whatever hasn't been saved yet. `keep_saving` has to have returned.
-pub fn finish(edit journey: Journey) {
-  post(edit journey)
+pub fn finish(edit sitting: Sitting) {
+  post(edit sitting)
   as_cleanup(save)
 }
 

@@ -12,7 +12,7 @@ import settings
 import system
 import ./entry { Change, Merged, Saved, WhoseWalk }
 import ./game { Diary }
-import ./journey { Journey }
+import ./sitting { Sitting }
 import ./voyage { WorldNumber }
 
 // A seed that the game picks is short enough to note down.
@@ -50,7 +50,7 @@ fn present_world_file(seed: u32) -> Path { "{voyage_folder(seed)}/present-world"
 fn world_file(seed: u32, number: WorldNumber) -> Path { "{voyage_folder(seed)}/world-{number}" }
 
 // Carries on a voyage with all of it that can be read, and says why any of it can't be.
-pub fn resume(voyage: Voyage, world: WorldNumber?) -> (Journey, Damage?) {
+pub fn resume(voyage: Voyage, world: WorldNumber?) -> (Sitting, Damage?) {
   var damage = List<Damage>()
   last = noting(edit damage, () => read<LastSeed>(last_seed_file()))
   seed = match voyage {
@@ -67,7 +67,7 @@ pub fn resume(voyage: Voyage, world: WorldNumber?) -> (Journey, Damage?) {
     entries[number] = Frozen.of(saved)
   }
 
-  (Journey.resume(seed, world else present?.number else 1, entries), damage.first())
+  (Sitting.resume(seed, world else present?.number else 1, entries), damage.first())
 }
 
 // Whatever keeps a file from being read counts as damage, since the game goes on without it.

@@ -2,7 +2,7 @@ import codec
 import system { FakeDisk, FakeEnv }
 import ./game { Game }
 import ./planet { Move }
-import ./samples { diary_of, moves, shortest_moves }
+import ./samples { diary_of, moves, shortest_moves, sitting_in }
 import ./search
 
 with Env = FakeEnv { vars: Map.of_pairs([("XDG_STATE_HOME", "state"), ("HOME", "home")]) },
@@ -11,8 +11,8 @@ with Env = FakeEnv { vars: Map.of_pairs([("XDG_STATE_HOME", "state"), ("HOME", "
 const first_world = "state/pendulum/seed-1/world-1"
 
 // This is the only game, so it has seen whatever is saved.
-fn save_changes(edit journey: Journey) {
-  for change in journey.take_changes() {
+fn save_changes(edit sitting: Sitting) {
+  for change in sitting.take_changes() {
     game = change.entry.game
     earlier = read<Saved>(world_file(game.seed, game.number))
     expect save_change(change, [earlier?.walk else Diary {}]) is :hers
@@ -20,12 +20,12 @@ fn save_changes(edit journey: Journey) {
 }
 
 // Takes these steps in the first world, and saves them.
-fn save_walk(seed: u32, letters: Str) -> Journey {
-  var journey = Journey(Game.new(seed, 1))
-  for move in moves(letters) { journey.obey(:steer(move)) }
-  for change in journey.take_changes() { _ = save_change(change, []) }
+fn save_walk(seed: u32, letters: Str) -> Sitting {
+  var sitting = sitting_in(seed, 1)
+  for move in moves(letters) { sitting.obey(:play(:steer(move))) }
+  for change in sitting.take_changes() { _ = save_change(change, []) }
   save_place(Place { seed, world: 1 })
-  journey
+  sitting
 }
 
 test "a voyage is read back as it was saved, by its seed or as the last one" {
@@ -53,7 +53,7 @@ test "with no home folder either, it says so" {
 test "an unused seed is found even if the one that's drawn is taken, and is the last short one" {
   for seed in [random_seeds - 1, random_seeds] { save_place(Place { seed: u32(seed), world: 2 }) }
   Random.below.answer_next(random_seeds - 1)
-  expect resume(:unused, none) == (Journey(Game.new(random_seeds + 1, 1)), none)
+  expect resume(:unused, none) == (sitting_in(random_seeds + 1, 1), none)
 }
 
 // As text, 10 comes before 9.
@@ -99,8 +99,9 @@ test "she comes back to the last seed, or else the largest voyage, and only with
   if last_seed is :folder { Fs.folders[file] = true }
 
   if voyages.is_empty() { Random.below.answer_next(77) }
-  (journey, damage) = resume(:last, none)
-  expect journey.game.seed == ((if last_seed is :sound { last } else { largest?.0 }) else 77)
+  (sitting, damage) = resume(:last, none)
+  expect sitting.journey.game.seed
+    == ((if last_seed is :sound { last } else { largest?.0 }) else 77)
   expect (damage is none) == (last_seed is :sound | :missing)
 }
 
@@ -126,10 +127,10 @@ test "an impossible walk or record isn't played or saved over" {
     )
   )
   Fs.files[first_world] = contents
-  (journey, _) = resume(:with_seed(1), none)
-  expect journey.backlog.impossible == 1
-    and journey.game == Game.new(1, 1)
-    and journey.total_stars() == 0
+  (sitting, _) = resume(:with_seed(1), none)
+  expect sitting.backlog.impossible == 1
+    and sitting.journey.game == Game.new(1, 1)
+    and sitting.journey.total_stars() == 0
   expect save_walk(1, "R") fails Damage { .. }
   expect Fs.files[first_world] == contents
 }
@@ -146,8 +147,10 @@ test "a logbook that the first version wrote still opens" {
     Fs.files[file] = codec.from_hex(hex) else panic("it's hex")
   }
 
-  (journey, damage) = resume(:last, none)
-  expect damage is none and journey.game.seed == 1 and journey.game.diary == diary_of("RRRR")
+  (sitting, damage) = resume(:last, none)
+  expect damage is none
+    and sitting.journey.game.seed == 1
+    and sitting.journey.game.diary == diary_of("RRRR")
 }
 
 test "a walk and a record that retraced their loops in the first version come back as they were" {
@@ -160,15 +163,15 @@ test "a walk and a record that retraced their loops in the first version come ba
   ) else panic("it's hex")
 
   (resumed, damage) = resume(:with_seed(1), none)
-  expect damage is none and resumed.game.diary == diary_of("RRULDU")
-  expect resumed.records[1].game.diary == diary_of("RRLRLL{shortest_moves}")
+  expect damage is none and resumed.journey.game.diary == diary_of("RRULDU")
+  expect resumed.journey.records[1].game.diary == diary_of("RRLRLL{shortest_moves}")
 
   // It can be saved over, and her retracing from now on isn't taken for that version's.
-  var journey = resumed
-  journey.obey(:steer(:down))
-  journey.obey(:retrace)
-  save_changes(edit journey)
-  expect resume(:with_seed(1), none) == (journey, none)
+  var sitting = resumed
+  sitting.obey(:play(:steer(:down)))
+  sitting.obey(:play(:retrace))
+  save_changes(edit sitting)
+  expect resume(:with_seed(1), none) == (sitting, none)
 }
 
 type Action = walk(Move) | finish | guide | restart | switch_worlds | come_back
@@ -180,52 +183,54 @@ test "whatever she does, she comes back to the same walks and to the best finish
 ) {
   run_as_written()
   set_time_limit(120s)
-  var journey = Journey(Game.new(1, 1)), guided = [false, false], at = 0
+  var sitting = sitting_in(1, 1), guided = [false, false], at = 0
   var finishes: [List<(Int, Int)>; 2] = [[], []]
   for action in actions + [:come_back] {
-    was_finished = journey.game.is_finished()
+    was_finished = sitting.journey.game.is_finished()
     match action {
-      :walk(move) => journey.obey(:steer(move))
+      :walk(move) => sitting.obey(:play(:steer(move)))
       :finish => {
-        way = search.route(journey.game.world(), journey.game.state) else panic("there's a way")
-        for move in way { journey.obey(:steer(move)) }
+        way = search.route(sitting.journey.game.world(), sitting.journey.game.state)
+          else panic("there's a way")
+        for move in way { sitting.obey(:play(:steer(move))) }
       }
       :guide => {
-        journey.obey(:toggle_guide)
+        sitting.obey(:play(:toggle_guide))
         if not was_finished { guided[at] = true }
       }
       :restart => {
-        journey.obey(:restart)
-        if journey.is_asking { journey.obey(:restart) }
+        sitting.obey(:play(:restart))
+        if sitting.is_asking { sitting.obey(:play(:restart)) }
         guided[at] = false
       }
       :switch_worlds => {
-        journey.obey(:travel(1 - 2 * at))
+        sitting.obey(:travel(1 - 2 * at))
         at = 1 - at
         continue
       }
       :come_back => {
-        save_changes(edit journey)
+        save_changes(edit sitting)
         save_place(Place { seed: 1, world: at + 1 })
-        before = replace(edit journey, resume(:last, none).0)
-        while not journey.backlog.is_empty() { journey.read_next() }
-        for number in 1..=2 { expect walk_in(journey, number) == walk_in(before, number) }
+        before = replace(edit sitting, resume(:last, none).0)
+        while not sitting.backlog.is_empty() { sitting.read_next() }
+        for number in 1..=2 { expect walk_in(sitting, number) == walk_in(before, number) }
       }
     }
 
-    game = journey.game
+    game = sitting.journey.game
     if game.is_finished() and not was_finished {
       stars = if guided[at] { 1 } else if game.steps == game.stage.offer.tour.size { 3 } else { 2 }
       finishes[at].push((stars, game.steps))
     }
 
     for world, earned in finishes {
-      record = journey.records.get(world + 1).map(best => (Int(best.stars()), Int(best.game.steps)))
+      record = sitting.journey.records.get(world + 1)
+        .map(best => (Int(best.stars()), Int(best.game.steps)))
       expect record == earned.max_by(((stars, steps)) => (stars, -steps))
     }
   }
 }
 
-fn walk_in(journey: Journey, number: WorldNumber) -> Game {
-  journey.game_in(number)?.without_aids() else Game.new(1, number)
+fn walk_in(sitting: Sitting, number: WorldNumber) -> Game {
+  sitting.journey.game_in(number)?.without_aids() else Game.new(1, number)
 }

@@ -9,7 +9,7 @@ import tasks
 import terminal
 import extra/term_ui as ui
 import ./autosave { Outbox, Unsaved }
-import ./journey { Journey }
+import ./sitting { Sitting }
 import ./logbook { Voyage }
 import ./voyage { WorldNumber }
 import ./keyboard
@@ -34,25 +34,25 @@ claim never uses files except [files.read, io.make_folders, io.update]
 // How long the program has to finish after a signal such as SIGTERM.
 const time_to_stop = 5s
 
-fn run_view(edit journey: Journey) -> ui.Ending {
+fn run_view(edit sitting: Sitting) -> ui.Ending {
   options = ui.Options { uses_mouse: false, redraw_on: autosave.attempted }
-  ui.run(edit journey, options, (edit draft, edit provider) => with ui.View = edit provider {
+  ui.run(edit sitting, options, (edit draft, edit provider) => with ui.View = edit provider {
     autosave.post(edit draft)
     view.show(edit draft, is_saved: Outbox.why_not_saved() is none)
   })
 }
 
 // Takes over the terminal, runs the view until it ends, and then puts the terminal back.
-fn run_on_screen(edit journey: Journey) -> ui.Ending {
+fn run_on_screen(edit sitting: Sitting) -> ui.Ending {
   (ending, received) = terminal.full_screen(time_to_stop, screen => with ScreenIo = screen.io() {
     ended = with ScreenIo = autosave.SavesFirst {} {
       with ScreenIo = keyboard.EveryKey {} {
-        tasks.cancel_when(() => run_view(edit journey), autosave.keep_saving)
+        tasks.cancel_when(() => run_view(edit sitting), autosave.keep_saving)
       }
     }
 
     // This is done while signals are still caught, so that one can't cut it short.
-    autosave.finish(edit journey)
+    autosave.finish(edit sitting)
     ended
   })
 
@@ -64,9 +64,9 @@ fn run_on_screen(edit journey: Journey) -> ui.Ending {
 pub fn main() -> u8 {
   options = cli.read<Options>("pendulum") catch e { return cli.report(e) }
   (resumed, damage) = logbook.resume(options.voyage(), options.world)
-  var journey = resumed
-  with Outbox = Unsaved(journey, damage) {
-    ending = run_on_screen(edit journey) catch e {
+  var sitting = resumed
+  with Outbox = Unsaved(sitting, damage) {
+    ending = run_on_screen(edit sitting) catch e {
       return io.report(1, "pendulum: can't use the terminal: {e}")
     }
 

@@ -2,7 +2,7 @@
 import sockets { FakeSignals }
 import system { FakeDisk, FakeEnv, FakeLog, FakeStdin, FakeStdout }
 import unix { FakeTerminal }
-import ./game { Game }
+import ./samples { sitting_in }
 
 with Env = FakeEnv { vars: Map.of_pairs([("HOME", "home")]) },
   Fs, Disk, FileInfo, FileControl = FakeDisk.new(),
@@ -53,18 +53,18 @@ test "there's no world 0" {
 }
 
 // Types each of these in the first world, a second apart, and then quits.
-fn journey_after(keys: [Str]) -> Journey {
-  var journey = Journey(Game.new(1, 1))
+fn sitting_after(keys: [Str]) -> Sitting {
+  var sitting = sitting_in(1, 1)
   for at, key in keys { Stdin.after(1s * (at + 1), key) }
   Stdin.after(1s * (keys.size + 1), "q")
-  with Outbox = Unsaved(journey, none) { expect run_on_screen(edit journey) == :quit }
-  journey
+  with Outbox = Unsaved(sitting, none) { expect run_on_screen(edit sitting) == :quit }
+  sitting
 }
 
 test "the question outlasts a wait and a resize of the terminal" {
   run_as_written()
   Terminal.after(3500ms, 100, 30)
-  expect journey_after(["du", "r", "", "", "r"]).game.steps == 0
+  expect sitting_after(["du", "r", "", "", "r"]).journey.game.steps == 0
 }
 
 test "even a key that the screen's library keeps or drops withdraws the question" {
@@ -72,5 +72,5 @@ test "even a key that the screen's library keeps or drops withdraws the question
 
   // Ctrl-L, Ctrl-Z, and the middle of the keypad in each of the ways that terminals send it.
   key = each("\x0c", "\x1a", "\x1b[E", "\x1bOE", "\x1b[G", "\x1b[1;5E")
-  expect journey_after(["du", "r", key, "r"]) == journey_after(["du"])
+  expect sitting_after(["du", "r", key, "r"]) == sitting_after(["du"])
 }

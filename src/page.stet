@@ -2,7 +2,7 @@
 import extra/term_ui as ui
 import extra/tui { Style }
 import ./game { Game }
-import ./journey { Journey }
+import ./sitting { Sitting }
 import ./voyage { WorldNumber }
 import ./palette
 
@@ -10,33 +10,34 @@ import ./palette
 const walk_column = 25
 const record_column = 51
 
-pub fn show(journey: Journey, chosen: WorldNumber) {
-  numbers = journey.listed_worlds()
+pub fn show(sitting: Sitting, chosen: WorldNumber) {
+  numbers = sitting.listed_worlds()
   at = numbers.find(chosen) else panic("she can only choose a listed world")
   ui.column(height: :fill, padding: (1, 0), () => {
     ui.label("")
-    ui.label("Logbook: {journey.total_stars().with_noun("star", "stars")} in all", style: Style {
-      bold: true,
-    })
+    ui.label(
+      "Logbook: {sitting.journey.total_stars().with_noun("star", "stars")} in all",
+      style: Style { bold: true },
+    )
 
     ui.label("")
     ui.label(columns("  World", "Walk", "Record"), style: Style { dim: true })
     ui.with_size((_, rows) => {
       // The choice stays in the middle, except near the ends.
       first = max(0, min(at - rows / 2, numbers.size - rows))
-      for number in numbers[first..].first_items(rows) { row(journey, number, number == chosen) }
+      for number in numbers[first..].first_items(rows) { row(sitting, number, number == chosen) }
     })
   })
 }
 
-fn row(journey: Journey, number: WorldNumber, is_chosen: Bool) {
+fn row(sitting: Sitting, number: WorldNumber, is_chosen: Bool) {
   world = "{if is_chosen { ">" } else { " " }} {"{number}".pad_start(3)}  {voyage.name(number)}"
-  record = journey.records.get(number).map(best => {
+  record = sitting.journey.records.get(number).map(best => {
     "{best.score()} (shortest {best.game.stage.offer.tour.size})"
   })
 
   style = if is_chosen { Style { color: palette.brass, reverse: true } } else { Style {} }
-  ui.label(columns(world, progress(journey.game_in(number)), record else ""), style: style)
+  ui.label(columns(world, progress(sitting.journey.game_in(number)), record else ""), style: style)
 }
 
 fn columns(world: Str, walk: Str, record: Str) -> Text {

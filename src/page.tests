@@ -1,8 +1,8 @@
 // The logbook's page: what it lists, and its keys.
 import ./entry { Saved }
 import ./game { Diary }
-import ./journey { Command }
-import ./samples { diary_of, shortest_keys, shortest_moves }
+import ./sitting { Command }
+import ./samples { diary_of, shortest_keys, shortest_moves, sitting_in }
 import ./screens { Display, display_after, first_world, says, screen_after, single_spaced }
 import ./view
 
@@ -35,16 +35,16 @@ test "the page has each world's walk and record, the total of stars and its own 
 }
 
 test "a later world is listed if she's in it, or it has a step or a record" {
-  var journey = Journey(Game.new(1, 12))
-  journey.obey(:toggle_guide)
-  for move in copy journey.game.stage.offer.tour { journey.obey(:steer(move)) }
-  for command in [Command.restart, :travel(-1), :toggle_guide, :travel(-1)] {
-    journey.obey(command)
+  var sitting = sitting_in(1, 12)
+  sitting.obey(:play(:toggle_guide))
+  for move in copy sitting.journey.game.stage.offer.tour { sitting.obey(:play(:steer(move))) }
+  for command in [Command.play(:restart), :travel(-1), :play(:toggle_guide), :travel(-1)] {
+    sitting.obey(command)
   }
 
-  journey.obey(:steer(journey.game.stage.offer.tour[0]))
-  journey.obey(:travel(Int.max_value() - 10))
-  var display = Display(journey, (80, 24))
+  sitting.obey(:play(:steer(sitting.journey.game.stage.offer.tour[0])))
+  sitting.obey(:travel(Int.max_value() - 10))
+  var display = Display(sitting, (80, 24))
   screen = display.press("b")
   [walked, started_again, present] = rows(screen)[8..] else panic("it lists {rows(screen)}")
   expect walked == "10 Uncharted 0 of 3 gates, 1 step" and says(screen, "1 star in all")
@@ -53,13 +53,13 @@ test "a later world is listed if she's in it, or it has a step or a record" {
 }
 
 test "the page scrolls to keep the choice in sight" {
-  var journey = Journey(Game.new(1, 30))
+  var sitting = sitting_in(1, 30)
   for _ in 1..30 {
-    journey.obey(:steer(journey.game.stage.offer.tour[0]))
-    journey.obey(:travel(-1))
+    sitting.obey(:play(:steer(sitting.journey.game.stage.offer.tour[0])))
+    sitting.obey(:travel(-1))
   }
 
-  var display = Display(journey, (80, 24))
+  var display = Display(sitting, (80, 24))
   for number in 1..=32 {
     screen = display.press(if number == 1 { "b" } else { "s" })
     expect rows(screen).size == 18 and chosen_row(screen).starts_with("> {min(number, 30)} ")
@@ -68,7 +68,7 @@ test "the page scrolls to keep the choice in sight" {
 
 test "the page can be drawn at any size, and shows the choice when there's room for a row" {
   size = (each(0, 1, 80), each(0, 1, 6, 7))
-  var display = Display(Journey(Game.new(1, 8)), size)
+  var display = Display(sitting_in(1, 8), size)
   expect says(display.press("b"), "> 8 The Great Wheel") == (size == (80, 7))
 }
 
@@ -116,7 +116,7 @@ test "other keys do nothing on the page" {
 test "q quits from the page" { expect display_after("bq").session.has_quit() }
 
 // She's in world 9. Of the later ones, 10 has no step, 11 is impossible and 12 has a step.
-fn unread_voyage() -> Journey {
+fn unread_voyage() -> Sitting {
   step = Diary { steps: [:walk(Game.new(1, 12).stage.offer.tour[0])] }
   walks = [
     (1, diary_of(shortest_moves)),
@@ -124,7 +124,7 @@ fn unread_voyage() -> Journey {
     (11, Diary { steps: [:retrace] }),
     (12, step),
   ]
-  Journey.resume(1, 9, Map.of(walks, ((number, walk)) => {
+  Sitting.resume(1, 9, Map.of(walks, ((number, walk)) => {
     (WorldNumber(number), Frozen.of(Saved { walk, record: none }))
   }))
 }
@@ -135,7 +135,7 @@ test "the page appears once every walk has been played back, and keeps what she 
   waiting = display.press(keys)
   expect says(waiting, "Reading the logbook") and not says(waiting, "in all")
 
-  while not display.journey.backlog.is_empty() {
+  while not display.sitting.backlog.is_empty() {
     display.session.advance(view.read_interval)
     _ = display.text()
   }
@@ -150,5 +150,5 @@ test "keys don't wait for the page" {
   screen = display.press(keys)
   expect says(screen, title)
     and not says(screen, "Reading")
-    and not display.journey.backlog.is_empty()
+    and not display.sitting.backlog.is_empty()
 }

@@ -1,6 +1,6 @@
 // Retracing with u, and the loops that it skips.
 import ./game { Game }
-import ./journey { Journey }
+import ./samples { sitting_with }
 import ./screens { Display, game_after, question, says, screen_after }
 import ./model
 
@@ -23,10 +23,10 @@ test "u walks back through the gates and passages of a largest world, all the wa
   barriers = game.path.filter_map(stride => game.world().barrier(stride.from, stride.move))
   expect barriers.has(:narrow) and barriers.has(:gate(2))
 
-  var display = Display(Journey(game))
+  var display = Display(sitting_with(game))
   steps = tour.size - 1 + way_home.size
   expect display.press("u".repeat(tour.size)).contains("Gates 4/4  Steps {steps} ")
-  expect display.journey.game.state.pose == home
+  expect display.sitting.journey.game.state.pose == home
 }
 
 test "u skips a loop, whose steps and sand stay, and which has no message" {

@@ -1,6 +1,8 @@
 // Small worlds and short walks that several modules' tests share.
-import ./game { Diary, Step }
+import ./entry { Saved }
+import ./game { Diary, Game, Step }
 import ./planet { Move, Planet, Pose, Tile }
+import ./sitting { Sitting }
 import ./space { Point, origin }
 import ./voyage { WorldNumber }
 import ./world { Barrier, Pegs, State, World }
@@ -26,6 +28,15 @@ pub const shortest_keys = "wawwddds"
 
 pub fn diary_of(letters: Str) -> Diary {
   Diary { steps: moves(letters).map(move => Step.walk(move)) }
+}
+
+// A sitting with no logbook.
+pub fn sitting_in(seed: u32, number: WorldNumber) -> Sitting { Sitting.resume(seed, number, Map()) }
+
+// A sitting whose logbook has just this game's walk.
+pub fn sitting_with(game: Game) -> Sitting {
+  saved = Frozen.of(Saved { walk: game.diary, record: none })
+  Sitting.resume(game.seed, game.number, Map.of_pairs([(game.number, saved)]))
 }
 
 pub fn walk(planet: Planet, start: Pose, letters: Str) -> Pose {

@@ -1,7 +1,8 @@
 // Runs the game with no terminal, and reads what a screen says, for several files' tests.
 import extra/term_ui as ui
 import ./game { Game }
-import ./journey { Journey }
+import ./samples { sitting_in }
+import ./sitting { Sitting }
 import ./view
 
 pub const question = "Press r again to start this world afresh. Any other key carries on."
@@ -21,16 +22,16 @@ pub fn map_shows(screen: Str, mark: Str) -> Bool {
 // At 70 columns there's no legend, whose marks could be taken for the map's.
 const without_legend: (Int, Int) = (70, 24)
 
-pub data Display { journey: Journey, session: ui.Session }
+pub data Display { sitting: Sitting, session: ui.Session }
 
-pub fn Display.new(take journey: Journey, size: (Int, Int) = without_legend) -> Display {
-  Display { journey, session: ui.Session.new(size) }
+pub fn Display.new(take sitting: Sitting, size: (Int, Int) = without_legend) -> Display {
+  Display { sitting, session: ui.Session.new(size) }
 }
 
 pub fn Display.text(edit self) -> Text {
-  edit journey = @journey
+  edit sitting = @sitting
   @session
-    .render((edit provider) => with ui.View = edit provider { view.show(edit journey) })
+    .render((edit provider) => with ui.View = edit provider { view.show(edit sitting) })
     .text()
 }
 
@@ -41,9 +42,7 @@ pub fn Display.press(edit self, keys: Str) -> Text {
 }
 
 // A new game in seed 1's first world.
-pub fn first_world(size: (Int, Int) = without_legend) -> Display {
-  Display(Journey(Game.new(1, 1)), size)
-}
+pub fn first_world(size: (Int, Int) = without_legend) -> Display { Display(sitting_in(1, 1), size) }
 
 pub fn display_after(keys: Str) -> Display {
   var display = first_world()
@@ -56,4 +55,4 @@ pub fn screen_after(keys: Str, size: (Int, Int) = without_legend) -> Text {
   display.press(keys)
 }
 
-pub fn game_after(keys: Str) -> Game { display_after(keys).journey.game }
+pub fn game_after(keys: Str) -> Game { display_after(keys).sitting.journey.game }

@@ -1,8 +1,7 @@
 // Going from world to world, and what each one keeps meanwhile.
 import ./game { Game }
-import ./journey { Journey }
 import ./planet { Move }
-import ./samples { shortest_keys }
+import ./samples { shortest_keys, sitting_with }
 import ./screens { Display, map_shows, question, says, screen_after }
 
 test "Enter goes on only from a finished world, and n and p at any time" {
@@ -85,7 +84,7 @@ test "any keys leave each world as if she had played it alone" (head_start: u8, 
   set_time_limit(120s)
   var games: List<Game> = [Game.new(1, 1)], at = 0, asked = false
   for move in copy games[0].stage.offer.tour.first_items(head_start % 10) { games[0].steer(move) }
-  var display = Display(Journey(games[0]))
+  var display = Display(sitting_with(games[0]))
   for key in keys {
     edit game = games[at]
     asked = key is :restart and not asked and game.steps >= 1 and not game.is_finished()
@@ -101,6 +100,6 @@ test "any keys leave each world as if she had played it alone" (head_start: u8, 
     if at == games.size { games.push(Game.new(1, at + 1)) }
 
     expect says(display.press(bytes_for(key)), question) == asked
-    expect display.journey.game == games[at]
+    expect display.sitting.journey.game == games[at]
   }
 }

@@ -3,7 +3,7 @@ import tasks
 import extra/term_ui as ui
 import extra/tui { Key, Mods, Run, Style }
 import ./game { Game }
-import ./journey { Command, Journey }
+import ./sitting { Command, Sitting }
 import ./map { Scene }
 import ./planet { Move }
 import ./records { Record }
@@ -73,36 +73,36 @@ const page_keys: [(Str, Str); 4] = [
 ]
 
 // This runs again after every key or timer, so the game changes only in a key's handler.
-pub fn show(edit journey: Journey, is_saved: Bool = true) {
+pub fn show(edit sitting: Sitting, is_saved: Bool = true) {
   ui.column(height: :fill, style: Style { color: palette.stone, background: palette.sky }, () => {
-    title_bar(journey.game, is_saved)
-    if journey.chosen is some(chosen) and journey.backlog.is_empty() {
-      page.show(journey, chosen)
+    title_bar(sitting.journey.game, is_saved)
+    if sitting.chosen is some(chosen) and sitting.backlog.is_empty() {
+      page.show(sitting, chosen)
       key_line(page_keys, gap: 3)
     } else {
-      show_world(journey)
+      show_world(sitting)
       key_line(map_keys, gap: 1)
     }
   })
 
-  handle_keys(edit journey)
-  if not journey.backlog.is_empty() and ui.every("read", read_interval) { read_on(edit journey) }
+  handle_keys(edit sitting)
+  if not sitting.backlog.is_empty() and ui.every("read", read_interval) { read_on(edit sitting) }
 }
 
-fn read_on(edit journey: Journey) {
+fn read_on(edit sitting: Sitting) {
   began = Clock.monotonic()
-  journey.read_next()
-  while journey.chosen is not none
-      and not journey.backlog.is_empty()
+  sitting.read_next()
+  while sitting.chosen is not none
+      and not sitting.backlog.is_empty()
       and Clock.monotonic() - began < read_time_for_page {
     // This lets her walk be saved meanwhile, and is false once a signal is ending the game.
     if not tasks.yield_now() { return }
-    journey.read_next()
+    sitting.read_next()
   }
 }
 
-fn show_world(journey: Journey) {
-  game = journey.game
+fn show_world(sitting: Sitting) {
+  game = sitting.journey.game
   _ = ui.every("beat", beat)
   bob_is_left = ui.elapsed().ms() / beat.ms() % 2 == 0
   scene = Scene {
@@ -119,7 +119,7 @@ fn show_world(journey: Journey) {
   }))
 
   if game.guide is some(moves) and not moves.is_empty() { guide_line(moves) }
-  ui.column(height: :fixed(2), padding: (1, 0), () => ui.text(message(journey), style: Style {
+  ui.column(height: :fixed(2), padding: (1, 0), () => ui.text(message(sitting), style: Style {
     bold: true,
   }))
 }
@@ -171,19 +171,19 @@ fn guide_line(moves: [Move]) {
   })
 }
 
-fn message(journey: Journey) -> Text {
-  if journey.is_asking {
+fn message(sitting: Sitting) -> Text {
+  if sitting.is_asking {
     return "Press r again to start this world afresh. Any other key carries on."
   }
 
-  if journey.chosen is not none { return "Reading the logbook…" }
+  if sitting.chosen is not none { return "Reading the logbook…" }
 
-  game = journey.game
+  game = sitting.journey.game
   if game.spyglass is not none {
     return "Spyglass: the arrows look around, and the map shows things as you'd find them if you walked the same way. Space puts it away."
   }
 
-  if Record.of(game) is some(finish) { return praise(finish, journey.records[game.number]) }
+  if Record.of(game) is some(finish) { return praise(finish, sitting.journey.records[game.number]) }
 
   match game.event {
     :blocked(:wall) => "There's a wall in the way."
@@ -211,37 +211,39 @@ fn praise(finish: Record, record: Record) -> Text {
   "The clock begins to tick. That took {steps} steps, {verdict}. You earn {finish.drawn_stars()}. Record: {record.score()}. Press Enter to go on."
 }
 
-fn handle_keys(edit journey: Journey) {
+fn handle_keys(edit sitting: Sitting) {
   // Every key counts, since even one with no job withdraws the question. Each is then passed on, so
   // that Ctrl-C and Ctrl-Z still work.
   ui.intercept_keys(event => {
-    journey.obey(if event is :key(key, mods) { command_for(journey, key, mods) } else { :carry_on })
+    sitting.obey(if event is :key(key, mods) { command_for(sitting, key, mods) } else { :carry_on })
     false
   })
 
   if ui.is_pressed(:char('q')) { ui.quit() }
 }
 
-fn command_for(journey: Journey, key: Key, mods: Mods) -> Command {
-  game = journey.game
-  if journey.chosen is some(chosen) {
+fn command_for(sitting: Sitting, key: Key, mods: Mods) -> Command {
+  game = sitting.journey.game
+  if sitting.chosen is some(chosen) {
     return if mods is :plain { command_on_page(game.number, chosen, key) } else { :carry_on }
   }
 
   // Some terminals send Backspace as Ctrl-H.
-  if key == :char('h') and mods is :ctrl { return :retrace }
+  if key == :char('h') and mods is :ctrl { return :play(:retrace) }
   if mods is not :plain { return :carry_on }
-  if Move.all.first_where(move => keys_for(move).has(key)) is some(move) { return :steer(move) }
+  if Move.all.first_where(move => keys_for(move).has(key)) is some(move) {
+    return :play(:steer(move))
+  }
 
   match key {
     :enter if game.is_finished() => :travel(1)
-    :char('u') | :backspace => :retrace
-    :char(' ') => :toggle_spyglass
-    :escape if game.spyglass is not none => :toggle_spyglass
-    :char('g') => :toggle_guide
+    :char('u') | :backspace => :play(:retrace)
+    :char(' ') => :play(:toggle_spyglass)
+    :escape if game.spyglass is not none => :play(:toggle_spyglass)
+    :char('g') => :play(:toggle_guide)
     :char('n') => :travel(1)
     :char('p') => :travel(-1)
-    :char('r') => :restart
+    :char('r') => :play(:restart)
     :char('b') => :toggle_page
     else => :carry_on
   }

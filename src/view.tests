@@ -1,5 +1,5 @@
 // What the screen shows.
-import ./samples { kinds_of_world }
+import ./samples { kinds_of_world, sitting_in, sitting_with }
 import ./screens { Display, first_world, map_shows, says, screen_after }
 
 test "the pendulum swings by itself" {
@@ -18,7 +18,7 @@ test "a loop around a corner brings her back across her own sand" {
 
 test "the screen can be drawn at any size, and has a side panel when there's room" {
   size = (each(0, 1, 20, 72, 300), each(0, 1, 5, 12, 13, 100))
-  var display = Display(Journey(Game.new(1, 8)), size)
+  var display = Display(sitting_in(1, 8), size)
   screen = display.text()
   expect screen.contains("narrow passages") == (size.0 >= 72 and size.1 >= 12)
 }
@@ -31,7 +31,7 @@ test "the guide's line takes a row that the legend may need" {
 }
 
 test "the world's name is cut short if the title bar is too narrow" {
-  var display = Display(Journey(Game.new(1, 8)), (60, 24))
+  var display = Display(sitting_in(1, 8), (60, 24))
   expect says(display.text(), "World 8: The Great Wheel")
   expect display.press("g").lines()[0].trim()
     == "World 8: The Great Wh…  Guided  Gates 0/4  Steps 0  Seed 1"
@@ -59,8 +59,8 @@ test "a message that shows some pegs shows them as the map does" (
     var game = Game.new(seed, number)
     tour = copy game.stage.offer.tour
     for move in tour.first_items(head_start % tour.size) + moves { game.steer(move) }
-    var display = Display(Journey(game))
-    (screen, said) = (display.text(), message(display.journey))
+    var display = Display(sitting_with(game))
+    (screen, said) = (display.text(), message(display.sitting))
     for row in 1..=game.world().pegs.size {
       looks = ["┅{row}┅", "┇{row}┇"]
       if not looks.any(look => said.contains(look)) { continue }
@@ -80,7 +80,7 @@ test "the message fits 80 by 24 even after a very long walk" {
   }
 
   for move in tour { game.steer(move) }
-  var display = Display(Journey(game), (80, 24))
+  var display = Display(sitting_with(game), (80, 24))
   expect says(display.text(), "in {100_000 + tour.size}. Press Enter to go on.")
 }
 

@@ -1,0 +1,230 @@
+// One run of the game: what each command does to her journey, to the question and the page, and to
+// what has to be saved. This module knows nothing about the screen.
+part sitting_laws
+
+import ./backlog { Backlog }
+import ./entry { Change, ChangeKind, Entry, Saved }
+import ./game { Diary, Game, goes_on_from, is_back_on, is_same_walk, pose_at }
+import ./journey { Action, Journey }
+import ./planet { Move }
+import ./records { Record, is_as_good }
+import ./voyage { WorldNumber }
+
+// What one key asks for.
+pub type Command =
+  | play(Action)
+  | travel(Int)  // to the world that's so much later in the voyage, if there is one
+  | toggle_page
+  | choose(Int)  // the world that's so much further down the page, if there is one
+  | carry_on     // any key that has no job
+
+pub type Sitting {
+  pub readonly journey: Journey,
+  // The rest of the voyage, which joins the journey a world at a time.
+  pub readonly backlog: Backlog,
+  // Her last key asked for a restart that would drop a walk, so the next one has to confirm it.
+  pub readonly is_asking: Bool = false,
+  // The world that's chosen on the logbook's page, while that's open.
+  pub readonly chosen: WorldNumber? = none,
+  // The worlds whose walks have changed since `take_changes`.
+  changed: Map<WorldNumber, ChangeKind> = Map(),
+}
+  claim every number, _ in @backlog.unread { @journey.is_new_to(number) }
+  claim every method { @journey.keeps_every_record_of(old @journey) }
+
+// Carries on a voyage from the logbook's entries, in this world.
+pub fn Sitting.resume(
+  seed: u32,
+  number: WorldNumber,
+  take entries: Map<WorldNumber, Frozen<Saved>>,
+) -> Sitting {
+  claim result.journey.game.seed == seed and result.journey.game.number == number
+  claim result.begins_from((old entries).get(number)?.value)
+  claim result.journey.game.spyglass is none and result.journey.game.guide is none
+  claim not result.is_asking and result.chosen is none
+
+  var backlog = Backlog(entries)
+  entry = backlog.play_back(seed, number) else Entry { game: Game.new(seed, number), record: none }
+  Sitting { journey: Journey(entry), backlog }
+}
+
+// Plays back one more of the logbook's entries.
+pub fn Sitting.read_next(edit self) {
+  claim identical(@journey.game, old @journey.game) and @journey.keeps_every_walk_of(old @journey)
+  claim @backlog.unread.size == max(old @backlog.unread.size - 1, 0)
+
+  if @backlog.unread.keys().first() is some(number) { @read(number) }
+}
+
+fn Sitting.read(edit self, number: WorldNumber) {
+  claim identical(@journey.game, old @journey.game) and @journey.keeps_every_walk_of(old @journey)
+  claim if (old @backlog.unread).get(number) is some(saved) {
+    if @journey.waiting.get(number) is some(game) {
+      game.diary == saved.walk
+    } else {
+      @backlog.impossible == number
+    }
+  } else {
+    identical(@journey.waiting, old @journey.waiting)
+  }
+
+  if @backlog.play_back(@journey.game.seed, number) is some(entry) { @journey.add(entry) }
+}
+
+// The entries that have to be saved. The others are left out, as another game may have changed
+// them.
+pub fn Sitting.take_changes(edit self) -> List<Change> {
+  replace(edit @changed, Map()).map((number, kind) => {
+    game = @journey.game_in(number) else panic("she has been in any world that has changed")
+    Change { entry: Entry { game, record: @journey.records.get(number) }, kind }
+  })
+}
+
+// Her walk in each world that has one, whether or not it has been played back.
+pub fn Sitting.walks(self) -> Map<WorldNumber, Diary> {
+  var walks = Map.of_pairs([(@journey.game.number, @journey.game.diary)])
+  for number, other in @journey.waiting { walks[number] = other.diary }
+  for number, saved in @backlog.unread { walks[number] = saved.walk }
+  walks
+}
+
+// The worlds on the logbook's page, in order. She can choose among them before they've been played
+// back, so the chosen one stays even if it turns out to be impossible.
+pub fn Sitting.listed_worlds(self) -> List<WorldNumber> {
+  var numbers: List<WorldNumber> = [@journey.game.number]
+  if @chosen is some(number) { numbers.push(number) }
+  for number in 1..=voyage.charted_worlds { numbers.push(number) }
+  for number, other in @journey.waiting {
+    if is_worth_listing(other.diary, has_record: @journey.records.has(number)) {
+      numbers.push(number)
+    }
+  }
+
+  for number, saved in @backlog.unread {
+    if is_worth_listing(saved.walk, has_record: saved.record is not none) { numbers.push(number) }
+  }
+
+  numbers.sort()
+  numbers.dedup()
+  numbers
+}
+
+fn is_worth_listing(walk: Diary, has_record: Bool) -> Bool {
+  not walk.steps.is_empty() or has_record
+}
+
+pub fn Sitting.obey(edit self, command: Command) {
+  spec before = old @journey.game
+  claim if command is :play(:steer(move)) and before.spyglass is none and not before.is_finished() {
+    @journey.game.state == before.world().advance(before.state, move)
+  }
+
+  claim if command is :play(:retrace) {
+    if before.path.is_empty() or before.is_finished() {
+      identical(@journey.game, before)
+    } else {
+      @journey.game.path.size == before.path.size - 1
+        and is_back_on(before.path, @journey.game)
+        and identical(@journey.game.stage, before.stage)
+    }
+  }
+
+  claim if command is :travel(change) {
+    if 1 <= before.number + change <= Int.max_value() {
+      @journey.game.number == before.number + change
+        and @journey.game.spyglass is none
+        and @journey.game.guide is none
+    } else {
+      identical(@journey.game, before)
+    }
+  }
+
+  claim if (old @journey).game_in(@journey.game.number) is none {
+    @begins_from((old @backlog.unread).get(@journey.game.number)?.value)
+  }
+
+  // A walk is saved again just if she has changed it, and each finish counts toward the record.
+  claim every number: WorldNumber {
+    @changed.has(number)
+      == ((old @changed).has(number)
+        or (number == before.number and is_changed(before, @journey.game)))
+  }
+
+  // Only a step, by hand or by retracing, lets it replace a walk that this game hasn't seen.
+  claim every number: WorldNumber {
+    (@changed.get(number) == :with_step)
+      == ((old @changed).get(number) == :with_step
+        or (number == before.number
+          and (command is :play(:steer(_) | :retrace))
+          and @journey.game.steps > before.steps))
+  }
+
+  claim if is_changed(before, @journey.game) {
+    is_as_good(@journey.records.get(@journey.game.number), Record.of(@journey.game))
+  }
+
+  // Nothing is saved while a command runs, so none may play back more than one of the entries.
+  claim @backlog.unread.size >= old @backlog.unread.size - 1
+
+  // Only a restart asks, and only the very next command can say yes.
+  claim @is_asking
+    == (command is :play(:restart)
+      and not old @is_asking
+      and before.steps >= 1
+      and not before.is_finished())
+  claim if @is_asking or command is :carry_on | :toggle_page { identical(@journey.game, before) }
+  claim if command is :play(:restart) and not @is_asking {
+    @journey.game.state == @journey.game.world().start() and @journey.game.steps == 0
+  }
+
+  claim every number: WorldNumber {
+    if (old @journey).game_in(number) is some(walk)
+        and (number != before.number or command is :travel(_)) {
+      @journey.keeps(walk)
+    }
+  }
+
+  claim @journey.game.seed == before.seed
+    and (command is :travel(_) or @journey.game.number == before.number)
+
+  was_asking = replace(edit @is_asking, false)
+  match command {
+    :play(:restart) if has_walk_to_lose(@journey.game) and not was_asking => @is_asking = true
+    :play(action) => @play(action)
+    :travel(change) => @travel(change)
+    :toggle_page => @chosen = if @chosen is none { @journey.game.number } else { none }
+    :choose(change) => @choose(change)
+    :carry_on => {}
+  }
+}
+
+fn has_walk_to_lose(game: Game) -> Bool { game.steps > 0 and not game.is_finished() }
+
+fn Sitting.play(edit self, action: Action) {
+  kind = @journey.play(action) else return
+  number = @journey.game.number
+  @changed[number] = if @changed.get(number) is some(earlier) {
+    earlier.followed_by(kind)
+  } else {
+    kind
+  }
+}
+
+fn Sitting.travel(edit self, change: Int) {
+  claim @journey.keeps_every_walk_of(old @journey) and @journey.game.seed == old @journey.game.seed
+  claim if (old @journey).game_in(@journey.game.number) is none {
+    @begins_from((old @backlog.unread).get(@journey.game.number)?.value)
+  }
+
+  sum = @journey.game.number.checked_add(change) else return
+  number = WorldNumber.of(sum) else return
+  @chosen = none
+  @read(number)
+  @journey.go_to(number)
+}
+
+fn Sitting.choose(edit self, change: Int) {
+  numbers = @listed_worlds()
+  at = numbers.find_where(number => number == @chosen) else return
+  @chosen = numbers.get(at.checked_add(change) else return) else return
+}
