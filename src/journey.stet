@@ -1,6 +1,6 @@
 // The game and the record in each world that she has visited.
 import ./entry { ChangeKind, Entry }
-import ./game { Game, is_same_walk }
+import ./game { Game, goes_on_from, is_same_walk }
 import ./planet { Move }
 import ./records { Record, is_as_good }
 import ./voyage { WorldNumber }
@@ -75,6 +75,8 @@ pub fn Journey.total_stars(self) -> Int { @records.values().sum(record => Int(re
 
 // Returns how her walk has changed, if it has.
 pub fn Journey.play(edit self, action: Action) -> ChangeKind? {
+  claim action is :restart or goes_on_from(@game, old @game)
+
   diary = copy @game.diary
   match action {
     :steer(move) => @game.steer(move)

@@ -1,6 +1,6 @@
 // One run of the game: what each command does to her journey, to the question and the page, and to
 // what has to be saved. This module knows nothing about the screen.
-part sitting_laws
+part command_rules, sitting_laws
 
 import ./backlog { Backlog }
 import ./entry { Change, ChangeKind, Entry, Saved }
@@ -113,79 +113,19 @@ fn is_worth_listing(walk: Diary, has_record: Bool) -> Bool {
   not walk.steps.is_empty() or has_record
 }
 
+// Its rules are spelled out in command_rules.stet.
 pub fn Sitting.obey(edit self, command: Command) {
-  spec before = old @journey.game
-  claim if command is :play(:steer(move)) and before.spyglass is none and not before.is_finished() {
-    @journey.game.state == before.world().advance(before.state, move)
-  }
-
-  claim if command is :play(:retrace) {
-    if before.path.is_empty() or before.is_finished() {
-      identical(@journey.game, before)
-    } else {
-      @journey.game.path.size == before.path.size - 1
-        and is_back_on(before.path, @journey.game)
-        and identical(@journey.game.stage, before.stage)
-    }
-  }
-
-  claim if command is :travel(change) {
-    if 1 <= before.number + change <= Int.max_value() {
-      @journey.game.number == before.number + change
-        and @journey.game.spyglass is none
-        and @journey.game.guide is none
-    } else {
-      identical(@journey.game, before)
-    }
-  }
-
-  claim if (old @journey).game_in(@journey.game.number) is none {
-    @begins_from((old @backlog.unread).get(@journey.game.number)?.value)
-  }
-
-  // A walk is saved again just if she has changed it, and each finish counts toward the record.
-  claim every number: WorldNumber {
-    @changed.has(number)
-      == ((old @changed).has(number)
-        or (number == before.number and is_changed(before, @journey.game)))
-  }
-
-  // Only a step, by hand or by retracing, lets it replace a walk that this game hasn't seen.
-  claim every number: WorldNumber {
-    (@changed.get(number) == :with_step)
-      == ((old @changed).get(number) == :with_step
-        or (number == before.number
-          and (command is :play(:steer(_) | :retrace))
-          and @journey.game.steps > before.steps))
-  }
-
-  claim if is_changed(before, @journey.game) {
-    is_as_good(@journey.records.get(@journey.game.number), Record.of(@journey.game))
-  }
-
-  // Nothing is saved while a command runs, so none may play back more than one of the entries.
-  claim @backlog.unread.size >= old @backlog.unread.size - 1
-
-  // Only a restart asks, and only the very next command can say yes.
-  claim @is_asking
-    == (command is :play(:restart)
-      and not old @is_asking
-      and before.steps >= 1
-      and not before.is_finished())
-  claim if @is_asking or command is :carry_on | :toggle_page { identical(@journey.game, before) }
-  claim if command is :play(:restart) and not @is_asking {
-    @journey.game.state == @journey.game.world().start() and @journey.game.steps == 0
-  }
-
-  claim every number: WorldNumber {
-    if (old @journey).game_in(number) is some(walk)
-        and (number != before.number or command is :travel(_)) {
-      @journey.keeps(walk)
-    }
-  }
-
-  claim @journey.game.seed == before.seed
-    and (command is :travel(_) or @journey.game.number == before.number)
+  claim a_step_goes_by_the_worlds_rules(old self, command, self)
+  claim retracing_goes_one_tile_home(old self, command, self)
+  claim a_restart_asks_first(old self, command, self)
+  claim idle_commands_leave_the_game(old self, command, self)
+  claim only_travel_changes_worlds(old self, command, self)
+  claim other_walks_are_kept(old self, command, self)
+  claim a_new_world_begins_as_it_was_saved(old self, self)
+  claim a_finish_counts_toward_the_record(old self, self)
+  claim only_changed_walks_are_to_be_saved(old self, self)
+  claim only_steps_count_as_steps(old self, command, self)
+  claim at_most_one_entry_is_played_back(old self, self)
 
   was_asking = replace(edit @is_asking, false)
   match command {

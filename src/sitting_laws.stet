@@ -1,17 +1,6 @@
 // What holds of any sitting, whatever keys have been pressed so far.
 part of sitting
 
-// She has the saved walk. If there's none, or it's reported as impossible, she's at home.
-spec fn Sitting.begins_from(self, saved: Saved?) -> Bool {
-  is_at_home = @journey.game.state == @journey.game.world().start() and @journey.game.steps == 0
-  entry = saved else return is_at_home
-  @journey.game.diary == entry.walk or (@backlog.impossible == @journey.game.number and is_at_home)
-}
-
-spec fn is_changed(before: Game, after: Game) -> Bool {
-  after.number == before.number and after.diary != before.diary
-}
-
 // She goes `change` worlds along, and does these things in any worlds but the one that she left.
 pub data Outing { change: Int, commands: List<Command> }
 
