@@ -66,11 +66,11 @@ pub fn Unsaved.new(sitting: Sitting, damage: Damage?) -> Unsaved {
 }
 
 fn place_of(sitting: Sitting) -> Place {
-  Place { seed: sitting.journey.game.seed, world: sitting.journey.game.number }
+  Place { seed: sitting.game().seed, world: sitting.game().number }
 }
 
 fn damage_in(sitting: Sitting) -> Damage? {
-  logbook.impossible(sitting.journey.game.seed, try sitting.backlog.impossible)
+  logbook.impossible(sitting.game().seed, try sitting.backlog.impossible)
 }
 
 fn Unsaved.add(edit self, place: Place, changes: [Change]) {

@@ -50,7 +50,7 @@ test "Esc puts the spyglass away, and so does u if there's a step to retrace" {
     expect says(screen, "Steps {steps} ") and says(screen, "Spyglass:") == is_out
   }
 
-  expect display.sitting.journey.game.state.pose == Game.new(1, 1).state.pose
+  expect display.sitting.game().state.pose == Game.new(1, 1).state.pose
 }
 
 test "g shows the guide and hides it again, and leaves just its mark in the title bar" {

@@ -100,8 +100,7 @@ test "she comes back to the last seed, or else the largest voyage, and only with
 
   if voyages.is_empty() { Random.below.answer_next(77) }
   (sitting, damage) = resume(:last, none)
-  expect sitting.journey.game.seed
-    == ((if last_seed is :sound { last } else { largest?.0 }) else 77)
+  expect sitting.game().seed == ((if last_seed is :sound { last } else { largest?.0 }) else 77)
   expect (damage is none) == (last_seed is :sound | :missing)
 }
 
@@ -129,7 +128,7 @@ test "an impossible walk or record isn't played or saved over" {
   Fs.files[first_world] = contents
   (sitting, _) = resume(:with_seed(1), none)
   expect sitting.backlog.impossible == 1
-    and sitting.journey.game == Game.new(1, 1)
+    and sitting.game() == Game.new(1, 1)
     and sitting.journey.total_stars() == 0
   expect save_walk(1, "R") fails Damage { .. }
   expect Fs.files[first_world] == contents
@@ -148,9 +147,7 @@ test "a logbook that the first version wrote still opens" {
   }
 
   (sitting, damage) = resume(:last, none)
-  expect damage is none
-    and sitting.journey.game.seed == 1
-    and sitting.journey.game.diary == diary_of("RRRR")
+  expect damage is none and sitting.game().seed == 1 and sitting.game().diary == diary_of("RRRR")
 }
 
 test "a walk and a record that retraced their loops in the first version come back as they were" {
@@ -163,7 +160,7 @@ test "a walk and a record that retraced their loops in the first version come ba
   ) else panic("it's hex")
 
   (resumed, damage) = resume(:with_seed(1), none)
-  expect damage is none and resumed.journey.game.diary == diary_of("RRULDU")
+  expect damage is none and resumed.game().diary == diary_of("RRULDU")
   expect resumed.journey.records[1].game.diary == diary_of("RRLRLL{shortest_moves}")
 
   // It can be saved over, and her retracing from now on isn't taken for that version's.
@@ -186,12 +183,11 @@ test "whatever she does, she comes back to the same walks and to the best finish
   var sitting = sitting_in(1, 1), guided = [false, false], at = 0
   var finishes: [List<(Int, Int)>; 2] = [[], []]
   for action in actions + [:come_back] {
-    was_finished = sitting.journey.game.is_finished()
+    was_finished = sitting.game().is_finished()
     match action {
       :walk(move) => sitting.obey(:play(:steer(move)))
       :finish => {
-        way = search.route(sitting.journey.game.world(), sitting.journey.game.state)
-          else panic("there's a way")
+        way = search.route(sitting.game().world(), sitting.game().state) else panic("there's a way")
         for move in way { sitting.obey(:play(:steer(move))) }
       }
       :guide => {
@@ -217,7 +213,7 @@ test "whatever she does, she comes back to the same walks and to the best finish
       }
     }
 
-    game = sitting.journey.game
+    game = sitting.game()
     if game.is_finished() and not was_finished {
       stars = if guided[at] { 1 } else if game.steps == game.stage.offer.tour.size { 3 } else { 2 }
       finishes[at].push((stars, game.steps))

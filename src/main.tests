@@ -64,7 +64,7 @@ fn sitting_after(keys: [Str]) -> Sitting {
 test "the question outlasts a wait and a resize of the terminal" {
   run_as_written()
   Terminal.after(3500ms, 100, 30)
-  expect sitting_after(["du", "r", "", "", "r"]).journey.game.steps == 0
+  expect sitting_after(["du", "r", "", "", "r"]).game().steps == 0
 }
 
 test "even a key that the screen's library keeps or drops withdraws the question" {

@@ -37,12 +37,12 @@ test "the page has each world's walk and record, the total of stars and its own 
 test "a later world is listed if she's in it, or it has a step or a record" {
   var sitting = sitting_in(1, 12)
   sitting.obey(:play(:toggle_guide))
-  for move in copy sitting.journey.game.stage.offer.tour { sitting.obey(:play(:steer(move))) }
+  for move in copy sitting.game().stage.offer.tour { sitting.obey(:play(:steer(move))) }
   for command in [Command.play(:restart), :travel(-1), :play(:toggle_guide), :travel(-1)] {
     sitting.obey(command)
   }
 
-  sitting.obey(:play(:steer(sitting.journey.game.stage.offer.tour[0])))
+  sitting.obey(:play(:steer(sitting.game().stage.offer.tour[0])))
   sitting.obey(:travel(Int.max_value() - 10))
   var display = Display(sitting, (80, 24))
   screen = display.press("b")
@@ -55,7 +55,7 @@ test "a later world is listed if she's in it, or it has a step or a record" {
 test "the page scrolls to keep the choice in sight" {
   var sitting = sitting_in(1, 30)
   for _ in 1..30 {
-    sitting.obey(:play(:steer(sitting.journey.game.stage.offer.tour[0])))
+    sitting.obey(:play(:steer(sitting.game().stage.offer.tour[0])))
     sitting.obey(:travel(-1))
   }
 

@@ -26,7 +26,7 @@ test "u walks back through the gates and passages of a largest world, all the wa
   var display = Display(sitting_with(game))
   steps = tour.size - 1 + way_home.size
   expect display.press("u".repeat(tour.size)).contains("Gates 4/4  Steps {steps} ")
-  expect display.sitting.journey.game.state.pose == home
+  expect display.sitting.game().state.pose == home
 }
 
 test "u skips a loop, whose steps and sand stay, and which has no message" {

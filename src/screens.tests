@@ -55,4 +55,4 @@ pub fn screen_after(keys: Str, size: (Int, Int) = without_legend) -> Text {
   display.press(keys)
 }
 
-pub fn game_after(keys: Str) -> Game { display_after(keys).sitting.journey.game }
+pub fn game_after(keys: Str) -> Game { display_after(keys).sitting.game() }

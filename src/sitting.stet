@@ -38,9 +38,9 @@ pub fn Sitting.resume(
   number: WorldNumber,
   take entries: Map<WorldNumber, Frozen<Saved>>,
 ) -> Sitting {
-  claim result.journey.game.seed == seed and result.journey.game.number == number
+  claim result.game().seed == seed and result.game().number == number
   claim result.begins_from((old entries).get(number)?.value)
-  claim result.journey.game.spyglass is none and result.journey.game.guide is none
+  claim result.game().spyglass is none and result.game().guide is none
   claim not result.is_asking and result.chosen is none
 
   var backlog = Backlog(entries)
@@ -48,16 +48,19 @@ pub fn Sitting.resume(
   Sitting { journey: Journey(entry), backlog }
 }
 
+// The game in the world where she is.
+pub fn Sitting.game(self) -> read Game { @journey.game }
+
 // Plays back one more of the logbook's entries.
 pub fn Sitting.read_next(edit self) {
-  claim identical(@journey.game, old @journey.game) and @journey.keeps_every_walk_of(old @journey)
+  claim identical(@game(), (old self).game()) and @journey.keeps_every_walk_of(old @journey)
   claim @backlog.unread.size == max(old @backlog.unread.size - 1, 0)
 
   if @backlog.unread.keys().first() is some(number) { @read(number) }
 }
 
 fn Sitting.read(edit self, number: WorldNumber) {
-  claim identical(@journey.game, old @journey.game) and @journey.keeps_every_walk_of(old @journey)
+  claim identical(@game(), (old self).game()) and @journey.keeps_every_walk_of(old @journey)
   claim if (old @backlog.unread).get(number) is some(saved) {
     if @journey.waiting.get(number) is some(game) {
       game.diary == saved.walk
@@ -68,7 +71,7 @@ fn Sitting.read(edit self, number: WorldNumber) {
     identical(@journey.waiting, old @journey.waiting)
   }
 
-  if @backlog.play_back(@journey.game.seed, number) is some(entry) { @journey.add(entry) }
+  if @backlog.play_back(@game().seed, number) is some(entry) { @journey.add(entry) }
 }
 
 // The entries that have to be saved. The others are left out, as another game may have changed
@@ -82,7 +85,7 @@ pub fn Sitting.take_changes(edit self) -> List<Change> {
 
 // Her walk in each world that has one, whether or not it has been played back.
 pub fn Sitting.walks(self) -> Map<WorldNumber, Diary> {
-  var walks = Map.of_pairs([(@journey.game.number, @journey.game.diary)])
+  var walks = Map.of_pairs([(@game().number, @game().diary)])
   for number, other in @journey.waiting { walks[number] = other.diary }
   for number, saved in @backlog.unread { walks[number] = saved.walk }
   walks
@@ -91,7 +94,7 @@ pub fn Sitting.walks(self) -> Map<WorldNumber, Diary> {
 // The worlds on the logbook's page, in order. She can choose among them before they've been played
 // back, so the chosen one stays even if it turns out to be impossible.
 pub fn Sitting.listed_worlds(self) -> List<WorldNumber> {
-  var numbers: List<WorldNumber> = [@journey.game.number]
+  var numbers: List<WorldNumber> = [@game().number]
   if @chosen is some(number) { numbers.push(number) }
   for number in 1..=voyage.charted_worlds { numbers.push(number) }
   for number, other in @journey.waiting {
@@ -129,10 +132,10 @@ pub fn Sitting.obey(edit self, command: Command) {
 
   was_asking = replace(edit @is_asking, false)
   match command {
-    :play(:restart) if has_walk_to_lose(@journey.game) and not was_asking => @is_asking = true
+    :play(:restart) if has_walk_to_lose(@game()) and not was_asking => @is_asking = true
     :play(action) => @play(action)
     :travel(change) => @travel(change)
-    :toggle_page => @chosen = if @chosen is none { @journey.game.number } else { none }
+    :toggle_page => @chosen = if @chosen is none { @game().number } else { none }
     :choose(change) => @choose(change)
     :carry_on => {}
   }
@@ -142,7 +145,7 @@ fn has_walk_to_lose(game: Game) -> Bool { game.steps > 0 and not game.is_finishe
 
 fn Sitting.play(edit self, action: Action) {
   kind = @journey.play(action) else return
-  number = @journey.game.number
+  number = @game().number
   @changed[number] = if @changed.get(number) is some(earlier) {
     earlier.followed_by(kind)
   } else {
@@ -151,12 +154,12 @@ fn Sitting.play(edit self, action: Action) {
 }
 
 fn Sitting.travel(edit self, change: Int) {
-  claim @journey.keeps_every_walk_of(old @journey) and @journey.game.seed == old @journey.game.seed
-  claim if (old @journey).game_in(@journey.game.number) is none {
-    @begins_from((old @backlog.unread).get(@journey.game.number)?.value)
+  claim @journey.keeps_every_walk_of(old @journey) and @game().seed == (old self).game().seed
+  claim if (old @journey).game_in(@game().number) is none {
+    @begins_from((old @backlog.unread).get(@game().number)?.value)
   }
 
-  sum = @journey.game.number.checked_add(change) else return
+  sum = @game().number.checked_add(change) else return
   number = WorldNumber.of(sum) else return
   @chosen = none
   @read(number)

@@ -7,13 +7,13 @@ test "the voyage stops at both ends, and she keeps her spyglass and guide there"
   sitting.obey(:play(:toggle_guide))
   before = copy sitting
   sitting.obey(:travel(change))
-  expect sitting == before and sitting.journey.game.number == number
+  expect sitting == before and sitting.game().number == number
 }
 
 test "a world that she hasn't visited starts at home, even if it's an earlier one" {
   var sitting = sitting_in(7, 5)
   sitting.obey(:travel(-1))
-  expect sitting.journey.game == Game.new(7, 4)
+  expect sitting.game() == Game.new(7, 4)
 }
 
 fn entries(walks: [(WorldNumber, Str)]) -> Map<WorldNumber, Frozen<Saved>> {
@@ -25,7 +25,7 @@ fn entries(walks: [(WorldNumber, Str)]) -> Map<WorldNumber, Frozen<Saved>> {
 
 test "a saved walk is played back when she needs it, and no sooner" {
   var sitting = Sitting.resume(1, 2, entries([(1, shortest_moves), (2, "RRR")]))
-  expect sitting.journey.game.steps == 3 and not sitting.backlog.is_empty()
+  expect sitting.game().steps == 3 and not sitting.backlog.is_empty()
   if each(true, false) { sitting.obey(:travel(-1)) } else { sitting.read_next() }
   expect sitting.journey.game_in(1)?.steps == 8
     and sitting.journey.total_stars() == 3
@@ -36,8 +36,8 @@ test "a saved walk is played back when she needs it, and no sooner" {
 test "an impossible walk is left out, and she keeps the others" {
   var sitting = Sitting.resume(1, each(1, 2, 3), entries([(1, "L"), (2, "RRR")]))
   while not sitting.backlog.is_empty() { sitting.read_next() }
-  sitting.obey(:travel(1 - sitting.journey.game.number))
-  expect sitting.backlog.impossible == 1 and sitting.journey.game == Game.new(1, 1)
+  sitting.obey(:travel(1 - sitting.game().number))
+  expect sitting.backlog.impossible == 1 and sitting.game() == Game.new(1, 1)
   expect sitting.journey.game_in(2)?.steps == 3
 }
 

@@ -6,18 +6,18 @@ pub data Outing { change: Int, commands: List<Command> }
 
 // Whatever she does in other worlds, she comes back to this one's walk as she left it.
 pub fn go_and_come_back(edit sitting: Sitting, outing: Outing) {
-  claim is_same_walk(sitting.journey.game, old sitting.journey.game)
+  claim is_same_walk(sitting.game(), (old sitting).game())
 
-  number = sitting.journey.game.number
+  number = sitting.game().number
   sitting.obey(:travel(outing.change))
   for command in outing.commands {
-    invariant sitting.journey.keeps(old sitting.journey.game)
+    invariant sitting.journey.keeps((old sitting).game())
 
-    if sitting.journey.game.number == number { return }
+    if sitting.game().number == number { return }
     sitting.obey(command)
   }
 
-  sitting.obey(:travel(number - sitting.journey.game.number))
+  sitting.obey(:travel(number - sitting.game().number))
 }
 
 // Retracing brings her back to the same tile with the same swing, in no more presses than she took
@@ -27,31 +27,27 @@ pub fn retracing_leads_back(take sitting: Sitting, moves: [Move], outings: [Outi
   claim result
 
   (start, steps, from_home) =
-    (sitting.journey.game.state.pose, sitting.journey.game.steps, sitting.journey.game.path.size)
+    (sitting.game().state.pose, sitting.game().steps, sitting.game().path.size)
   for at, move in moves {
-    invariant from_home
-      <= sitting.journey.game.path.size
-      <= from_home + sitting.journey.game.steps - steps
-    invariant pose_at(sitting.journey.game.path, sitting.journey.game.state.pose, from_home)
-      .is_like(start)
+    invariant from_home <= sitting.game().path.size <= from_home + sitting.game().steps - steps
+    invariant pose_at(sitting.game().path, sitting.game().state.pose, from_home).is_like(start)
 
     if outings.get(at) is some(outing) { go_and_come_back(edit sitting, outing) }
     sitting.obey(:play(:steer(move)))
-    if sitting.journey.game.path.size < from_home { return true }
+    if sitting.game().path.size < from_home { return true }
   }
 
-  taken = sitting.journey.game.steps - steps
+  taken = sitting.game().steps - steps
   for done in 0..taken {
-    invariant sitting.journey.game.is_finished()
-      or from_home <= sitting.journey.game.path.size <= from_home + taken - done
-    invariant pose_at(sitting.journey.game.path, sitting.journey.game.state.pose, from_home)
-      .is_like(start)
+    invariant sitting.game().is_finished()
+      or from_home <= sitting.game().path.size <= from_home + taken - done
+    invariant pose_at(sitting.game().path, sitting.game().state.pose, from_home).is_like(start)
 
     if outings.get(moves.size + done) is some(outing) { go_and_come_back(edit sitting, outing) }
-    if sitting.journey.game.path.size > from_home { sitting.obey(:play(:retrace)) }
+    if sitting.game().path.size > from_home { sitting.obey(:play(:retrace)) }
   }
 
-  sitting.journey.game.is_finished() or sitting.journey.game.state.pose.is_like(start)
+  sitting.game().is_finished() or sitting.game().state.pose.is_like(start)
 }
 
 // No command loses an unfinished walk in any world, unless it's a restart that answers the

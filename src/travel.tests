@@ -100,6 +100,6 @@ test "any keys leave each world as if she had played it alone" (head_start: u8, 
     if at == games.size { games.push(Game.new(1, at + 1)) }
 
     expect says(display.press(bytes_for(key)), question) == asked
-    expect display.sitting.journey.game == games[at]
+    expect display.sitting.game() == games[at]
   }
 }

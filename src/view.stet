@@ -75,7 +75,7 @@ const page_keys: [(Str, Str); 4] = [
 // This runs again after every key or timer, so the game changes only in a key's handler.
 pub fn show(edit sitting: Sitting, is_saved: Bool = true) {
   ui.column(height: :fill, style: Style { color: palette.stone, background: palette.sky }, () => {
-    title_bar(sitting.journey.game, is_saved)
+    title_bar(sitting.game(), is_saved)
     if sitting.chosen is some(chosen) and sitting.backlog.is_empty() {
       page.show(sitting, chosen)
       key_line(page_keys, gap: 3)
@@ -102,7 +102,7 @@ fn read_on(edit sitting: Sitting) {
 }
 
 fn show_world(sitting: Sitting) {
-  game = sitting.journey.game
+  game = sitting.game()
   _ = ui.every("beat", beat)
   bob_is_left = ui.elapsed().ms() / beat.ms() % 2 == 0
   scene = Scene {
@@ -178,7 +178,7 @@ fn message(sitting: Sitting) -> Text {
 
   if sitting.chosen is not none { return "Reading the logbook…" }
 
-  game = sitting.journey.game
+  game = sitting.game()
   if game.spyglass is not none {
     return "Spyglass: the arrows look around, and the map shows things as you'd find them if you walked the same way. Space puts it away."
   }
@@ -223,7 +223,7 @@ fn handle_keys(edit sitting: Sitting) {
 }
 
 fn command_for(sitting: Sitting, key: Key, mods: Mods) -> Command {
-  game = sitting.journey.game
+  game = sitting.game()
   if sitting.chosen is some(chosen) {
     return if mods is :plain { command_on_page(game.number, chosen, key) } else { :carry_on }
   }
