@@ -5,8 +5,8 @@ import settings
 import tasks
 import ./entry { Change }
 import ./game { Diary }
-import ./sitting { Sitting }
 import ./logbook { Damage, Place }
+import ./sitting { Sitting }
 import ./voyage { WorldNumber }
 
 // A kill may lose two seconds, which have to cover this and the save itself.

@@ -9,10 +9,12 @@ import tasks
 import terminal
 import extra/term_ui as ui
 import ./autosave { Outbox, Unsaved }
-import ./sitting { Sitting }
 import ./logbook { Voyage }
+import ./sitting { Sitting }
 import ./voyage { WorldNumber }
-import ./keyboard
+import ./keys
+import ./nameless_keys
+import ./reader
 import ./view
 
 // Carry a pendulum around the corners of small blocky planets.
@@ -34,11 +36,18 @@ claim never uses files except [files.read, io.make_folders, io.update]
 // How long the program has to finish after a signal such as SIGTERM.
 const time_to_stop = 5s
 
+// This runs several times for each key or timer, so the sitting may change only in their handlers.
+pub fn run_pass(edit sitting: Sitting, is_saved: Bool) {
+  view.show(sitting, is_saved)
+  keys.handle(edit sitting)
+  reader.read_when_due(edit sitting)
+}
+
 fn run_view(edit sitting: Sitting) -> ui.Ending {
   options = ui.Options { uses_mouse: false, redraw_on: autosave.attempted }
   ui.run(edit sitting, options, (edit draft, edit provider) => with ui.View = edit provider {
     autosave.post(edit draft)
-    view.show(edit draft, is_saved: Outbox.why_not_saved() is none)
+    run_pass(edit draft, is_saved: Outbox.why_not_saved() is none)
   })
 }
 
@@ -46,7 +55,7 @@ fn run_view(edit sitting: Sitting) -> ui.Ending {
 fn run_on_screen(edit sitting: Sitting) -> ui.Ending {
   (ending, received) = terminal.full_screen(time_to_stop, screen => with ScreenIo = screen.io() {
     ended = with ScreenIo = autosave.SavesFirst {} {
-      with ScreenIo = keyboard.EveryKey {} {
+      with ScreenIo = nameless_keys.EveryKey {} {
         tasks.cancel_when(() => run_view(edit sitting), autosave.keep_saving)
       }
     }

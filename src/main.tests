@@ -53,10 +53,10 @@ test "there's no world 0" {
 }
 
 // Types each of these in the first world, a second apart, and then quits.
-fn sitting_after(keys: [Str]) -> Sitting {
+fn sitting_after(typed: [Str]) -> Sitting {
   var sitting = sitting_in(1, 1)
-  for at, key in keys { Stdin.after(1s * (at + 1), key) }
-  Stdin.after(1s * (keys.size + 1), "q")
+  for at, key in typed { Stdin.after(1s * (at + 1), key) }
+  Stdin.after(1s * (typed.size + 1), "q")
   with Outbox = Unsaved(sitting, none) { expect run_on_screen(edit sitting) == :quit }
   sitting
 }

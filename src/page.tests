@@ -4,7 +4,7 @@ import ./game { Diary }
 import ./sitting { Command }
 import ./samples { diary_of, shortest_keys, shortest_moves, sitting_in }
 import ./screens { Display, display_after, first_world, says, screen_after, single_spaced }
-import ./view
+import ./reader
 
 // The rows of the page, with single spaces between their words.
 fn rows(screen: Str) -> List<Text> {
@@ -136,7 +136,7 @@ test "the page appears once every walk has been played back, and keeps what she 
   expect says(waiting, "Reading the logbook") and not says(waiting, "in all")
 
   while not display.sitting.backlog.is_empty() {
-    display.session.advance(view.read_interval)
+    display.session.advance(reader.read_interval)
     _ = display.text()
   }
 

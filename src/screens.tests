@@ -3,7 +3,7 @@ import extra/term_ui as ui
 import ./game { Game }
 import ./samples { sitting_in }
 import ./sitting { Sitting }
-import ./view
+import ./main as program
 
 pub const question = "Press r again to start this world afresh. Any other key carries on."
 
@@ -31,7 +31,9 @@ pub fn Display.new(take sitting: Sitting, size: (Int, Int) = without_legend) -> 
 pub fn Display.text(edit self) -> Text {
   edit sitting = @sitting
   @session
-    .render((edit provider) => with ui.View = edit provider { view.show(edit sitting) })
+    .render((edit provider) => with ui.View = edit provider {
+      program.run_pass(edit sitting, is_saved: true)
+    })
     .text()
 }
 

@@ -1,27 +1,18 @@
-// What the screen shows, and what each key does.
-import tasks
+// What the screen shows. This module changes nothing in the game.
 import extra/term_ui as ui
-import extra/tui { Key, Mods, Run, Style }
+import extra/tui { Run, Style }
 import ./game { Game }
-import ./sitting { Command, Sitting }
+import ./sitting { Sitting }
 import ./map { Scene }
 import ./planet { Move }
 import ./records { Record }
-import ./voyage { WorldNumber }
 import ./globe
+import ./keys
 import ./page
 import ./palette
 
 // How long the pendulum takes to swing from one side to the other.
 const beat = 600ms
-
-// The logbook's entries are played back one at a time, so that a step never waits for more than
-// one.
-pub const read_interval = 1ms
-
-// While the page waits for them, they're played back for this long between frames, as a frame after
-// each would make it twice as slow.
-const read_time_for_page = 100ms
 
 // The guide shows only the next few steps, so as not to give the whole world away.
 const guide_steps = 6
@@ -47,58 +38,17 @@ table arrow(move: Move) -> Str {
   :right => "→"
 }
 
-table keys_for(move: Move) -> [Key; 3] {
-  :up    => [:up, :char('w'), :char('k')]
-  :down  => [:down, :char('s'), :char('j')]
-  :left  => [:left, :char('a'), :char('h')]
-  :right => [:right, :char('d'), :char('l')]
-}
-
-const map_keys: [(Str, Str); 8] = [
-  ("←↑↓→", "walk"),
-  ("u", "retrace"),
-  ("space", "look"),
-  ("g", "guide"),
-  ("r", "restart"),
-  ("n/p", "world"),
-  ("b", "logbook"),
-  ("q", "quit"),
-]
-
-const page_keys: [(Str, Str); 4] = [
-  ("↑↓", "choose"),
-  ("Enter", "go there"),
-  ("b/Esc", "close"),
-  ("q", "quit"),
-]
-
-// This runs again after every key or timer, so the game changes only in a key's handler.
-pub fn show(edit sitting: Sitting, is_saved: Bool = true) {
+pub fn show(sitting: Sitting, is_saved: Bool) {
   ui.column(height: :fill, style: Style { color: palette.stone, background: palette.sky }, () => {
     title_bar(sitting.game(), is_saved)
     if sitting.chosen is some(chosen) and sitting.backlog.is_empty() {
       page.show(sitting, chosen)
-      key_line(page_keys, gap: 3)
+      key_line(keys.page_help, gap: 3)
     } else {
       show_world(sitting)
-      key_line(map_keys, gap: 1)
+      key_line(keys.map_help, gap: 1)
     }
   })
-
-  handle_keys(edit sitting)
-  if not sitting.backlog.is_empty() and ui.every("read", read_interval) { read_on(edit sitting) }
-}
-
-fn read_on(edit sitting: Sitting) {
-  began = Clock.monotonic()
-  sitting.read_next()
-  while sitting.chosen is not none
-      and not sitting.backlog.is_empty()
-      and Clock.monotonic() - began < read_time_for_page {
-    // This lets her walk be saved meanwhile, and is false once a signal is ending the game.
-    if not tasks.yield_now() { return }
-    sitting.read_next()
-  }
 }
 
 fn show_world(sitting: Sitting) {
@@ -126,9 +76,9 @@ fn show_world(sitting: Sitting) {
 
 // The map's keys have room for just one space between them, so they're told from their jobs by
 // style.
-fn key_line(keys: [(Str, Str)], gap: Size) {
+fn key_line(help: [(Str, Str)], gap: Size) {
   var runs: List<Run> = [Run { text: " " }]
-  for (key, job) in keys {
+  for (key, job) in help {
     runs.push(Run { text: key, style: Style { bold: true } })
     runs.push(Run { text: " {job}{" ".repeat(gap)}", style: Style { dim: true } })
   }
@@ -209,53 +159,4 @@ fn praise(finish: Record, record: Record) -> Text {
   }
 
   "The clock begins to tick. That took {steps} steps, {verdict}. You earn {finish.drawn_stars()}. Record: {record.score()}. Press Enter to go on."
-}
-
-fn handle_keys(edit sitting: Sitting) {
-  // Every key counts, since even one with no job withdraws the question. Each is then passed on, so
-  // that Ctrl-C and Ctrl-Z still work.
-  ui.intercept_keys(event => {
-    sitting.obey(if event is :key(key, mods) { command_for(sitting, key, mods) } else { :carry_on })
-    false
-  })
-
-  if ui.is_pressed(:char('q')) { ui.quit() }
-}
-
-fn command_for(sitting: Sitting, key: Key, mods: Mods) -> Command {
-  game = sitting.game()
-  if sitting.chosen is some(chosen) {
-    return if mods is :plain { command_on_page(game.number, chosen, key) } else { :carry_on }
-  }
-
-  // Some terminals send Backspace as Ctrl-H.
-  if key == :char('h') and mods is :ctrl { return :play(:retrace) }
-  if mods is not :plain { return :carry_on }
-  if Move.all.first_where(move => keys_for(move).has(key)) is some(move) {
-    return :play(:steer(move))
-  }
-
-  match key {
-    :enter if game.is_finished() => :travel(1)
-    :char('u') | :backspace => :play(:retrace)
-    :char(' ') => :play(:toggle_spyglass)
-    :escape if game.spyglass is not none => :play(:toggle_spyglass)
-    :char('g') => :play(:toggle_guide)
-    :char('n') => :travel(1)
-    :char('p') => :travel(-1)
-    :char('r') => :play(:restart)
-    :char('b') => :toggle_page
-    else => :carry_on
-  }
-}
-
-fn command_on_page(present: WorldNumber, chosen: WorldNumber, key: Key) -> Command {
-  if keys_for(:up).has(key) { return :choose(-1) }
-  if keys_for(:down).has(key) { return :choose(1) }
-
-  match key {
-    :enter => :travel(chosen - present)
-    :char('b') | :escape => :toggle_page
-    else => :carry_on
-  }
 }
