@@ -18,9 +18,7 @@ pub fn read_when_due(edit sitting: Sitting) {
 fn read_on(edit sitting: Sitting) {
   began = Clock.monotonic()
   sitting.read_next()
-  while sitting.chosen is not none
-      and not sitting.backlog.is_empty()
-      and Clock.monotonic() - began < read_time_for_page {
+  while sitting.page_state() is :loading and Clock.monotonic() - began < read_time_for_page {
     // This lets her walk be saved meanwhile, and is false once a signal is ending the game.
     if not tasks.yield_now() { return }
     sitting.read_next()

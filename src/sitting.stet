@@ -18,13 +18,16 @@ pub type Command =
   | choose(Int)  // the world that's so much further down the page, if there is one
   | carry_on     // any key that has no job
 
+// The page can't be drawn until every entry has been played back, but its keys work meanwhile.
+pub type PageState = closed | loading | open(chosen: WorldNumber)
+
 pub type Sitting {
   pub readonly journey: Journey,
   // The rest of the voyage, which joins the journey a world at a time.
   pub readonly backlog: Backlog,
   // Her last key asked for a restart that would drop a walk, so the next one has to confirm it.
   pub readonly is_asking: Bool = false,
-  // The world that's chosen on the logbook's page, while that's open.
+  // The world that's chosen on the logbook's page, while that's open or loading.
   pub readonly chosen: WorldNumber? = none,
   // The worlds whose walks have changed since `take_changes`.
   changed: Map<WorldNumber, ChangeKind> = Map(),
@@ -89,6 +92,11 @@ pub fn Sitting.walks(self) -> Map<WorldNumber, Diary> {
   for number, other in @journey.waiting { walks[number] = other.diary }
   for number, saved in @backlog.unread { walks[number] = saved.walk }
   walks
+}
+
+pub fn Sitting.page_state(self) -> PageState {
+  chosen = @chosen else return :closed
+  if @backlog.is_empty() { :open(chosen) } else { :loading }
 }
 
 // The worlds on the logbook's page, in order. She can choose among them before they've been played

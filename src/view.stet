@@ -41,18 +41,18 @@ table arrow(move: Move) -> Str {
 pub fn show(sitting: Sitting, is_saved: Bool) {
   ui.column(height: :fill, style: Style { color: palette.stone, background: palette.sky }, () => {
     title_bar(sitting.game(), is_saved)
-    if sitting.chosen is some(chosen) and sitting.backlog.is_empty() {
-      page.show(sitting, chosen)
-      key_line(keys.page_help, gap: 3)
-    } else {
-      show_world(sitting)
-      key_line(keys.map_help, gap: 1)
+    match sitting.page_state() {
+      :closed => show_world(sitting.game(), message(sitting))
+      :loading => show_world(sitting.game(), "Reading the logbook…")
+      :open(chosen) => {
+        page.show(sitting, chosen)
+        key_line(keys.page_help, gap: 3)
+      }
     }
   })
 }
 
-fn show_world(sitting: Sitting) {
-  game = sitting.game()
+fn show_world(game: Game, words: Str) {
   _ = ui.every("beat", beat)
   bob_is_left = ui.elapsed().ms() / beat.ms() % 2 == 0
   scene = Scene {
@@ -69,9 +69,8 @@ fn show_world(sitting: Sitting) {
   }))
 
   if game.guide is some(moves) and not moves.is_empty() { guide_line(moves) }
-  ui.column(height: :fixed(2), padding: (1, 0), () => ui.text(message(sitting), style: Style {
-    bold: true,
-  }))
+  ui.column(height: :fixed(2), padding: (1, 0), () => ui.text(words, style: Style { bold: true }))
+  key_line(keys.map_help, gap: 1)
 }
 
 // The map's keys have room for just one space between them, so they're told from their jobs by
@@ -125,8 +124,6 @@ fn message(sitting: Sitting) -> Text {
   if sitting.is_asking {
     return "Press r again to start this world afresh. Any other key carries on."
   }
-
-  if sitting.chosen is not none { return "Reading the logbook…" }
 
   game = sitting.game()
   if game.spyglass is not none {
