@@ -4,7 +4,15 @@ import net
 import tasks
 import extra/tui
 
-pub fn start(arguments: [Text] = []) -> exec.Child {
+// Dropping a Player kills its game.
+pub type Player {
+  child: exec.Child,
+  terminal: net.ConnId,
+  // A terminal emulator, which has been given all the output that has been read so far.
+  pane: tui.Pane,
+}
+
+pub fn start(arguments: [Text] = []) -> Player {
   program = Env.get("PROGRAM") else panic("PROGRAM isn't set")
   options = exec.Start {
     input: :terminal,
@@ -18,21 +26,42 @@ pub fn start(arguments: [Text] = []) -> exec.Child {
 
   :started(child) =
     exec.start(exec.any_program(program, arguments), options) else panic("it didn't start")
-  child
+  terminal = Exec.stream(child, :input) else panic("it has no terminal")
+  Player { child, terminal, pane: tui.Pane.new(80, 24, 0) }
 }
 
-// Plays the program's output on `screen`, which is a terminal emulator, until that shows `text`.
-pub fn wait_for(terminal: net.Conn, edit screen: tui.Pane, text: Str) {
-  while not screen.frame(0).text().contains(text) {
-    output = tasks.limit_waits(10s, () => terminal.next()) catch _ { none }
-    _ = screen.push(output else panic("it didn't show {text}, but {screen.frame(0).text()}"))
+pub fn Player.press(self, keys: Str) { @terminal.add(keys.bytes) }
+
+pub fn Player.screen(self) -> Text { @pane.frame(0).text() }
+
+pub fn Player.wait_for(edit self, text: Str) {
+  while not @screen().contains(text) {
+    output = tasks.limit_waits(10s, () => @terminal.next()) catch _ { none }
+    _ = @pane.push(output else panic("it didn't show {text}, but {@screen()}"))
   }
 }
 
-pub fn quit(child: exec.Child, terminal: net.Conn) {
-  terminal.add("q".bytes)
+// Lets the game run for that long.
+pub fn Player.watch(edit self, time: Duration) {
+  _ = tasks.within(time, () => {
+    while (@terminal.next() catch _ { none }) is some(output) { _ = @pane.push(output) }
+  })
+}
+
+pub fn Player.quit(take self) {
+  @press("q")
 
   // Read to the end, since it can't end while the terminal's buffer is full.
-  while tasks.limit_waits(10s, () => terminal.next()) is not none {}
-  if not exec.wait_for_end(child) is :exited(0) { panic("it didn't end cleanly") }
+  while tasks.limit_waits(10s, () => @terminal.next()) is not none {}
+  if not exec.wait_for_end(@child) is :exited(0) { panic("it didn't end cleanly") }
+}
+
+pub fn Player.close_terminal(take self) {
+  Net.close(@terminal)
+  _ = exec.wait_for_end(@child)
+}
+
+pub fn Player.kill(take self) {
+  _ = Exec.signal(@child, :kill, false)
+  _ = exec.wait_for_end(@child)
 }

@@ -1,9 +1,7 @@
 // Types into the built program, PROGRAM, on a terminal of its own, and plays one of the largest
 // worlds to its end by following the guide. Halfway, it strays onto r and visits the next world.
 // The program picks the seed, and a failure prints the screen, which shows it.
-import exec
-import extra/tui
-import ./player { quit, start, wait_for }
+import ./player { start }
 
 fn guide_line(screen: Str) -> Str {
   screen.cut_text("Guide: ").1 else panic("there's no guide in {screen}")
@@ -22,33 +20,31 @@ fn guided_key(screen: Str) -> Text {
 }
 
 fn main() {
-  child = start()
-  terminal = Exec.stream(child, :input) else panic("it has no terminal")
-  var screen = tui.Pane.new(80, 24, 0)
-  wait_for(terminal, edit screen, "World 1:")
-  terminal.add("n".repeat(19).bytes)
-  wait_for(terminal, edit screen, "World 20:")
-  terminal.add("g".bytes)
-  wait_for(terminal, edit screen, "to go)")
-  steps = steps_to_go(screen.frame(0).text()) else panic("the guide has no count")
+  var game = start()
+  game.wait_for("World 1:")
+  game.press("n".repeat(19))
+  game.wait_for("World 20:")
+  game.press("g")
+  game.wait_for("to go)")
+  steps = steps_to_go(game.screen()) else panic("the guide has no count")
   for left in reverse 0..steps {
     if left == steps / 2 {
-      terminal.add("r".bytes)
-      wait_for(terminal, edit screen, "Press r again")
-      terminal.add("n".bytes)
-      wait_for(terminal, edit screen, "World 21:")
-      terminal.add("pg".bytes)
-      wait_for(terminal, edit screen, "({left + 1} steps")
+      game.press("r")
+      game.wait_for("Press r again")
+      game.press("n")
+      game.wait_for("World 21:")
+      game.press("pg")
+      game.wait_for("({left + 1} steps")
     }
 
-    terminal.add(guided_key(screen.frame(0).text()).bytes)
-    wait_for(terminal, edit screen, if left == 0 { "Press Enter" } else { "({left} step" })
+    game.press(guided_key(game.screen()))
+    game.wait_for(if left == 0 { "Press Enter" } else { "({left} step" })
   }
 
-  wait_for(terminal, edit screen, "Gates 4/4")
-  terminal.add("\r".bytes)
-  wait_for(terminal, edit screen, "World 21:")
-  terminal.add("p".bytes)
-  wait_for(terminal, edit screen, "That took {steps} steps")
-  quit(child, terminal)
+  game.wait_for("Gates 4/4")
+  game.press("\r")
+  game.wait_for("World 21:")
+  game.press("p")
+  game.wait_for("That took {steps} steps")
+  game.quit()
 }

@@ -1,21 +1,16 @@
 // Takes a step in the built program and opens the page of a very long voyage. The game is then
 // killed, or its terminal is closed, while it's still busy. The step has to be saved.
-import exec
 import io
-import net
-import tasks
-import extra/tui
-import ./player { quit, start, wait_for }
+import ./player { Player, start }
 
 type Ending = kill | close
 
 // Walking in that many worlds would be too slow. A walk with no steps is possible in any of them,
 // and takes as long to read, since its world has to be made.
 fn fill_the_logbook(worlds: Int) {
-  child = come_back(steps: 0)
-  terminal = Exec.stream(child, :input) else panic("it has no terminal")
-  terminal.add("wasdng".bytes)
-  quit(child, terminal)
+  game = come_back(steps: 0)
+  game.press("wasdng")
+  game.quit()
   for number in 3..=worlds {
     io.copy_file(
       "state/pendulum/seed-1/world-2",
@@ -25,37 +20,25 @@ fn fill_the_logbook(worlds: Int) {
   }
 }
 
-fn come_back(steps: Int) -> exec.Child {
-  child = start(["--seed", "1", "--world", "1"])
-  terminal = Exec.stream(child, :input) else panic("it has no terminal")
-  var screen = tui.Pane.new(80, 24, 0)
-  wait_for(terminal, edit screen, "q quit")
-  shown = screen.frame(0).text()
+fn come_back(steps: Int) -> Player {
+  var game = start(["--seed", "1", "--world", "1"])
+  game.wait_for("q quit")
+  shown = game.screen()
   if not shown.contains("Steps {steps} ") { panic("she took {steps} steps, but it shows {shown}") }
-  child
-}
-
-fn watch(terminal: net.Conn, time: Duration) {
-  _ = tasks.within(time, () => {
-    while (terminal.next() catch _ { none }) is not none {}
-  })
+  game
 }
 
 // The bursts of keys are typed a tenth of a second apart.
 fn interrupt(bursts: [Str], ending: Ending, after: Duration, steps_before: Int) {
-  child = come_back(steps_before)
-  terminal = Exec.stream(child, :input) else panic("it has no terminal")
+  var game = come_back(steps_before)
   for at, keys in bursts {
-    if at > 0 { watch(terminal, 100ms) }
-    terminal.add(keys.bytes)
+    if at > 0 { game.watch(100ms) }
+    game.press(keys)
   }
 
-  watch(terminal, after)
-  if ending is :kill { _ = Exec.signal(child, :kill, false) } else { Net.close(terminal) }
-  _ = exec.wait_for_end(child)
-
-  next = come_back(steps_before + 1)
-  quit(next, Exec.stream(next, :input) else panic("it has no terminal"))
+  game.watch(after)
+  if ending is :kill { game.kill() } else { game.close_terminal() }
+  come_back(steps_before + 1).quit()
 }
 
 fn main() {
