@@ -4,6 +4,9 @@ import net
 import tasks
 import extra/tui
 
+// How long the game has to show some text, or to quit.
+const patience = 10s
+
 // Dropping a Player kills its game.
 pub type Player {
   child: exec.Child,
@@ -34,11 +37,21 @@ pub fn Player.press(self, keys: Str) { @terminal.add(keys.bytes) }
 
 pub fn Player.screen(self) -> Text { @pane.frame(0).text() }
 
+// The limit is on the whole wait and not on each read, since the swinging pendulum keeps sending
+// output.
+pub fn Player.shows_within(edit self, limit: Duration, text: Str) -> Bool {
+  tasks.limit_waits(limit, () => {
+    while not @screen().contains(text) {
+      output = (@terminal.next() catch _ { none }) else return false
+      _ = @pane.push(output)
+    }
+
+    true
+  })
+}
+
 pub fn Player.wait_for(edit self, text: Str) {
-  while not @screen().contains(text) {
-    output = tasks.limit_waits(10s, () => @terminal.next()) catch _ { none }
-    _ = @pane.push(output else panic("it didn't show {text}, but {@screen()}"))
-  }
+  if not @shows_within(patience, text) { panic("it didn't show {text}, but {@screen()}") }
 }
 
 // Lets the game run for that long.
@@ -52,7 +65,10 @@ pub fn Player.quit(take self) {
   @press("q")
 
   // Read to the end, since it can't end while the terminal's buffer is full.
-  while tasks.limit_waits(10s, () => @terminal.next()) is not none {}
+  tasks.limit_waits(patience, () => {
+    while @terminal.next() is not none {}
+  })
+
   if not exec.wait_for_end(@child) is :exited(0) { panic("it didn't end cleanly") }
 }
 
