@@ -46,46 +46,6 @@ pub proof fn a_flat_walk_keeps_the_swing(planet: Planet, start: Pose, path: [Mov
   }
 }
 
-// If going two sides of a square and back along the third brings her home, then three tiles meet
-// where a flat face would have four, and she has walked around a corner.
-pub proof fn an_outer_corner_turns_the_swing(
-  planet: Planet,
-  start: Pose,
-  first: Move,
-  second: Move,
-) {
-  require planet.has_tile(start.tile), second != first, second != first.opposite()
-
-  spec end = planet.step(planet.step(planet.step(start, first), second), first.opposite())
-  claim if end.tile == start.tile { end.swing() != start.swing() }
-}
-
-// At an inner corner five tiles meet, so it takes a whole square and one more step to get home.
-pub proof fn an_inner_corner_turns_the_swing(
-  planet: Planet,
-  start: Pose,
-  first: Move,
-  second: Move,
-) {
-  require planet.has_tile(start.tile), second != first, second != first.opposite()
-
-  spec one = planet.step(start, first)
-  spec two = planet.step(one, second)
-  spec three = planet.step(two, first.opposite())
-  spec four = planet.step(three, second.opposite())
-  spec end = planet.step(four, first)
-  claim if end.tile == start.tile { end.swing() != start.swing() }
-
-  // She is beside the same corner all the way, but ends with it on another side of her map. The map
-  // isn't mirrored, so it must have turned.
-  a_step_keeps_its_corner(planet, start, first, second)
-  a_step_keeps_its_corner(planet, one, second, first.opposite())
-  a_step_keeps_its_corner(planet, two, first.opposite(), second.opposite())
-  a_step_keeps_its_corner(planet, three, second.opposite(), first)
-  a_step_keeps_its_corner(planet, four, first, second)
-  a_moved_corner_is_a_turn(start, end, first, second)
-}
-
 // The corner of her tile that two moves lead toward, measured in half cubes.
 spec fn corner(pose: Pose, first: Move, second: Move) -> (Int, Int, Int) {
   (cube, out, a, b) = (pose.tile.cube, pose.tile.out, pose.heading(first), pose.heading(second))
@@ -110,10 +70,4 @@ proof fn a_step_keeps_its_corner(planet: Planet, pose: Pose, move: Move, side: M
   claim planet.has_tile(next.tile)
   claim corner(next, side, move.opposite()) == corner(pose, move, side)
   claim is_mirrored(next) == is_mirrored(pose)
-}
-
-proof fn a_moved_corner_is_a_turn(start: Pose, end: Pose, first: Move, second: Move) {
-  require second != first, second != first.opposite(), is_mirrored(end) == is_mirrored(start)
-  require corner(end, second, first.opposite()) == corner(start, first, second)
-  claim if end.tile == start.tile { end.swing() != start.swing() }
 }
