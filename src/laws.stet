@@ -45,29 +45,3 @@ pub proof fn a_flat_walk_keeps_the_swing(planet: Planet, start: Pose, path: [Mov
     retracing_restores_the_swing(planet, start, earlier)
   }
 }
-
-// The corner of her tile that two moves lead toward, measured in half cubes.
-spec fn corner(pose: Pose, first: Move, second: Move) -> (Int, Int, Int) {
-  (cube, out, a, b) = (pose.tile.cube, pose.tile.out, pose.heading(first), pose.heading(second))
-  (
-    2 * cube.x + out.dx + a.dx + b.dx,
-    2 * cube.y + out.dy + a.dy + b.dy,
-    2 * cube.z + out.dz + a.dz + b.dz,
-  )
-}
-
-spec fn is_mirrored(pose: Pose) -> Bool {
-  (right, up, out) = (pose.right, pose.up, pose.tile.out)
-  out.dx != right.dy * up.dz - right.dz * up.dy
-    or out.dy != right.dz * up.dx - right.dx * up.dz
-    or out.dz != right.dx * up.dy - right.dy * up.dx
-}
-
-proof fn a_step_keeps_its_corner(planet: Planet, pose: Pose, move: Move, side: Move) {
-  require planet.has_tile(pose.tile), side != move, side != move.opposite()
-
-  spec next = planet.step(pose, move)
-  claim planet.has_tile(next.tile)
-  claim corner(next, side, move.opposite()) == corner(pose, move, side)
-  claim is_mirrored(next) == is_mirrored(pose)
-}
