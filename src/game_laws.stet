@@ -41,31 +41,6 @@ pub spec fn is_back_on(path: [Stride], game: Game) -> Bool {
 // How she stood, that many strides from home, on a path that ends at `end`.
 pub spec fn pose_at(path: [Stride], end: Pose, at: Int) -> Pose { path.get(at)?.from else end }
 
-// Whatever she tries, retracing brings her back to the same tile with the same swing, in no more
-// presses than she took steps. That's unless she finishes, or a dropped loop takes that tile away.
-pub fn retracing_leads_back(take game: Game, moves: [Move]) -> Bool {
-  claim result
-
-  (start, steps, from_home) = (game.state.pose, game.steps, game.path.size)
-  for move in moves {
-    invariant from_home <= game.path.size <= from_home + game.steps - steps
-    invariant pose_at(game.path, game.state.pose, from_home).is_like(start)
-
-    game.walk(move)
-    if game.path.size < from_home { return true }
-  }
-
-  taken = game.steps - steps
-  for done in 0..taken {
-    invariant game.is_finished() or from_home <= game.path.size <= from_home + taken - done
-    invariant pose_at(game.path, game.state.pose, from_home).is_like(start)
-
-    if game.path.size > from_home { game.retrace() }
-  }
-
-  game.is_finished() or game.state.pose.is_like(start)
-}
-
 // From any game, as many presses as she has taken steps bring her home with the swing that she
 // started with, unless she has finished.
 pub fn retracing_leads_home(edit game: Game) {
