@@ -46,8 +46,8 @@ pub spec fn finishes(world: World, diary: Diary) -> Bool {
   trail(world, diary.steps) is some(end) and world.is_finished(end.state)
 }
 
-// Like `is_same_walk`, except that the sand may be stored in another order, which nothing shows.
-pub spec fn is_equal_walk(one: Game, other: Game) -> Bool {
+// The sand is a Map, and nothing shows the order that it's stored in.
+pub spec fn is_same_but_for_aids_and_sand_order(one: Game, other: Game) -> Bool {
   share_a_world(one, other)
     and one.state == other.state
     and one.steps == other.steps
@@ -64,7 +64,7 @@ pub spec fn share_a_world(one: Game, other: Game) -> Bool {
 // Two games in one world that have the same diary are the same walk.
 pub proof fn the_diary_tells_all(one: Game, other: Game) {
   require share_a_world(one, other), one.diary == other.diary
-  claim is_equal_walk(one, other)
+  claim is_same_but_for_aids_and_sand_order(one, other)
 }
 
 spec fn leads_to(

@@ -3,7 +3,8 @@ part entry_laws
 
 import bytes { Bytes }
 import ./game {
-  Diary, Game, finishes, is_equal_walk, is_possible, share_a_world, the_diary_tells_all,
+  Diary, Game, finishes, is_same_but_for_aids_and_sand_order, is_possible, share_a_world,
+  the_diary_tells_all,
 }
 import ./world { World }
 import ./records { Record, is_as_good }

@@ -17,7 +17,7 @@ claim every saved: Saved { bytes.try_decode<Saved>(bytes.encode(saved)) == saved
 pub fn an_entry_comes_back(entry: Entry, start: Game) -> Entry? {
   proved require entry.is_in_world_of(start)
   claim result is some(back)
-    and is_equal_walk(back.game, entry.game)
+    and is_same_but_for_aids_and_sand_order(back.game, entry.game)
     and is_as_good(back.record, entry.record)
 
   again = try entry.saved().played(start)
@@ -41,7 +41,7 @@ pub fn a_second_game_loses_no_record(
   }
 
   claim result is some(back)
-    and is_equal_walk(back.game, kept.game)
+    and is_same_but_for_aids_and_sand_order(back.game, kept.game)
     and is_as_good(back.record, mine.entry.record)
     and is_as_good(back.record, theirs.record)
 

@@ -158,7 +158,7 @@ pub fn Game.restart(edit self) {
 
 // The same walk, with the spyglass put away and the guide hidden.
 pub fn Game.without_aids(self) -> Game {
-  claim is_same_walk(result, self) and result.spyglass is none and result.guide is none
+  claim is_same_but_for_aids(result, self) and result.spyglass is none and result.guide is none
 
   Game { ..self, spyglass: none, guide: none }
 }
@@ -236,7 +236,7 @@ pub fn Game.retrace(edit self) {
 
 // The move that takes back a stride. A loop that was dropped since may have turned her map over.
 fn way_back(world: World, stride: Stride, pose: Pose) -> Move {
-  pose.same_way(world.planet.step(stride.from, stride.move), stride.move.opposite())
+  pose.matching_move(world.planet.step(stride.from, stride.move), stride.move.opposite())
 }
 
 fn Game.try_step(edit self, move: Move, is_retracing: Bool) {

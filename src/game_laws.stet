@@ -1,8 +1,8 @@
 // What holds of any game, whatever keys have been pressed so far.
 part of game
 
-// These differ at most in the spyglass and the guide.
-pub spec fn is_same_walk(one: Game, other: Game) -> Bool {
+// The aids are the spyglass and the guide.
+pub spec fn is_same_but_for_aids(one: Game, other: Game) -> Bool {
   one.seed == other.seed
     and one.number == other.number
     and identical(one.stage, other.stage)
@@ -89,7 +89,7 @@ fn keep_to_the_tour(edit game: Game, on_tour: State, move: Move) {
     or is_as_far_on(game.state, game.stage.offer.world.advance(on_tour, move))
 
   if game.is_finished() { return }
-  matching = game.state.pose.same_way(on_tour.pose, move)
+  matching = game.state.pose.matching_move(on_tour.pose, move)
   spec next = game.stage.offer.world.advance(game.state, matching)
   proof open_gates_do_no_harm(game.stage.offer.world, game.state, on_tour, move)
   prove is_as_far_on(next, game.stage.offer.world.advance(on_tour, move))
@@ -102,7 +102,7 @@ proof fn open_gates_do_no_harm(world: World, state: State, other: State, move: M
     is_as_far_on(state, other),
     world.is_clear(other, move)
 
-  spec matching = state.pose.same_way(other.pose, move)
+  spec matching = state.pose.matching_move(other.pose, move)
   claim is_as_far_on(world.advance(state, matching), world.advance(other, move))
 
   prove state.pose.heading(matching) == other.pose.heading(move)

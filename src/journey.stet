@@ -1,6 +1,6 @@
 // The game and the record in each world that she has visited.
 import ./entry { ChangeKind, Entry }
-import ./game { Game, goes_on_from, is_same_walk }
+import ./game { Game, goes_on_from, is_same_but_for_aids }
 import ./planet { Move }
 import ./records { Record, is_as_good }
 import ./voyage { WorldNumber }
@@ -24,7 +24,7 @@ pub type Journey {
   claim every method { @keeps_every_record_of(old self) }
 
 pub spec fn Journey.keeps(self, walk: Game) -> Bool {
-  @game_in(walk.number) is some(kept) and is_same_walk(kept, walk)
+  @game_in(walk.number) is some(kept) and is_same_but_for_aids(kept, walk)
 }
 
 pub spec fn Journey.keeps_every_walk_of(self, earlier: Journey) -> Bool {

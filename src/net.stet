@@ -47,10 +47,10 @@ pub fn spread_tiles(planet: Planet, faces: Net) -> Net {
   var tiles = Net()
   for middle, pose in faces {
     for rows in -1..=1 {
-      in_row = stride(planet, pose, :down, rows)
+      in_row = go_straight(planet, pose, :down, rows)
       for columns in -1..=1 {
         tiles[middle.moved(:down, rows).moved(:right, columns)] =
-          stride(planet, in_row, :right, columns)
+          go_straight(planet, in_row, :right, columns)
       }
     }
   }
@@ -61,7 +61,7 @@ pub fn spread_tiles(planet: Planet, faces: Net) -> Net {
 fn middle_of_face(planet: Planet, pose: Pose) -> (Spot, Pose) {
   column = -offset_in_block(pose.tile.cube, pose.heading(:right))
   row = -offset_in_block(pose.tile.cube, pose.heading(:down))
-  (Spot { column, row }, stride(planet, stride(planet, pose, :right, column), :down, row))
+  (Spot { column, row }, go_straight(planet, go_straight(planet, pose, :right, column), :down, row))
 }
 
 // How far a cube is past the middle of its block: -1, 0 or 1.
@@ -92,11 +92,11 @@ fn face_corner(middle: Pose, first: Move, second: Move) -> Point {
 }
 
 fn next_face(planet: Planet, middle: Pose, move: Move) -> Pose {
-  stride(planet, middle, move, block_size)
+  go_straight(planet, middle, move, block_size)
 }
 
 // Takes several steps, which go backward if `steps` is negative.
-fn stride(planet: Planet, start: Pose, move: Move, steps: Int) -> Pose {
+fn go_straight(planet: Planet, start: Pose, move: Move, steps: Int) -> Pose {
   var pose = start
   for _ in 0..steps.abs() {
     pose = planet.step(pose, if steps < 0 { move.opposite() } else { move })

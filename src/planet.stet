@@ -68,7 +68,7 @@ pub fn Pose.is_like(self, other: Pose) -> Bool {
 }
 
 // The move that goes where `move` would from a pose that's like this one.
-pub fn Pose.same_way(self, other: Pose, move: Move) -> Move {
+pub fn Pose.matching_move(self, other: Pose, move: Move) -> Move {
   if @heading(move) == other.heading(move) { move } else { move.opposite() }
 }
 

@@ -52,7 +52,7 @@ proof fn every_walk_is_reached(world: World, start: State, visits: [Visit], move
     if visits.first_where(
       visit => essentials(visit.state) == essentials(state) and visit.steps <= earlier.size
     ) is some(visit) {
-      move = same_way(visit.state, state.pose.heading(last))
+      move = move_toward(visit.state, state.pose.heading(last))
       which_way_up_is_ignored(world, state, visit.state, last)
       prove is_reached(visits, world.advance(visit.state, move), visit.steps + 1)
     }
@@ -60,7 +60,7 @@ proof fn every_walk_is_reached(world: World, start: State, visits: [Visit], move
 }
 
 // The move that heads that way in space.
-spec fn same_way(state: State, heading: Direction) -> Move {
+spec fn move_toward(state: State, heading: Direction) -> Move {
   if state.pose.right == heading { return :right }
   if state.pose.up == heading { return :up }
   if state.pose.right.axis == heading.axis { :left } else { :down }
@@ -69,7 +69,7 @@ spec fn same_way(state: State, heading: Direction) -> Move {
 proof fn which_way_up_is_ignored(world: World, state: State, other: State, move: Move) {
   require world.planet.has_tile(state.pose.tile), essentials(state) == essentials(other)
 
-  spec matching = same_way(other, state.pose.heading(move))
+  spec matching = move_toward(other, state.pose.heading(move))
   claim essentials(world.advance(other, matching)) == essentials(world.advance(state, move))
 
   prove other.pose.heading(matching) == state.pose.heading(move)

@@ -4,7 +4,7 @@ part command_rules, sitting_laws
 
 import ./backlog { Backlog }
 import ./entry { Change, ChangeKind, Entry, Saved }
-import ./game { Diary, Game, goes_on_from, is_back_on, is_same_walk, pose_at }
+import ./game { Diary, Game, goes_on_from, is_back_on, is_same_but_for_aids, pose_at }
 import ./journey { Action, Journey }
 import ./planet { Move }
 import ./records { Record, is_as_good }

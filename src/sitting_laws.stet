@@ -6,7 +6,7 @@ pub data Outing { change: Int, commands: List<Command> }
 
 // Whatever she does in other worlds, she comes back to this one's walk as she left it.
 pub fn go_and_come_back(edit sitting: Sitting, outing: Outing) {
-  claim is_same_walk(sitting.game(), (old sitting).game())
+  claim is_same_but_for_aids(sitting.game(), (old sitting).game())
 
   number = sitting.game().number
   sitting.obey(:travel(outing.change))
